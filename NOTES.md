@@ -1,0 +1,17 @@
+# Notes
+
+## Open questions
+- SPEC.md doesn't define a level, or say what the threshold is drawn from. The program follows
+  Varghese and Lynch's randomized coordinated attack, which the brief matches: a glider's level is
+  one more than the lowest level that it knows every other glider to have reached, and the
+  threshold is drawn evenly from 1 to the round limit.
+- Can a message be late? SPEC.md only speaks of loss, so here a message arrives intact in the round
+  that it was sent in, or never.
+
+## Rules that must always hold
+1. No two gliders' levels ever differ by more than one.
+2. No glider surfaces without having learned that every glider is willing.
+3. For a fixed loss pattern, at most one threshold splits the fleet.
+4. If every glider is willing and no message is lost, they all surface.
+5. The reported chance of disagreement is exact: every threshold is tried, and counted once.
+6. A glider knows just what the messages that reached it could have told it.
