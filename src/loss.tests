@@ -1,0 +1,40 @@
+expect parse_span("3") == Span { first: 3, last: 3 }
+expect parse_span("2-5") == Span { first: 2, last: 5 }
+expect parse_span("2-2") == Span { first: 2, last: 2 }
+expect parse_span("4-") == Span { first: 4, last: none }
+expect parse_span("all") == Span { first: 1, last: none }
+
+test "a malformed span is refused" {
+  text = each("", "-", "0", "0-2", "-3", "+3", "5-2", "1-2-3", "all-", " 1", "9223372036854775808")
+  expect parse_span(text) is none
+}
+
+test "an outage needs exactly three spans" {
+  expect parse_outage(each("", "1:2", "1:2:", "1:2:3:4", "x:2:3", "1:x:3", "1:2:x")) is none
+}
+
+// Lists what's lost among three gliders in three rounds, as (sender, receiver, round).
+fn lost_by(outages: [Str]) -> List<(Int, Int, Int)> {
+  var pattern = Pattern(), lost = List<(Int, Int, Int)>()
+  for text in outages {
+    pattern.add(parse_outage(text) else panic("a malformed outage"))
+  }
+
+  for sender in 1..=3 {
+    for receiver in 1..=3 {
+      for round in 1..=3 {
+        if sender != receiver and pattern.loses(Transmission { sender, receiver, round }) {
+          lost.push((sender, receiver, round))
+        }
+      }
+    }
+  }
+
+  lost
+}
+
+expect lost_by([]) == []
+expect lost_by(["1:2:3"]) == [(1, 2, 3)]
+expect lost_by(["3:all:2-"]) == [(3, 1, 2), (3, 1, 3), (3, 2, 2), (3, 2, 3)]
+expect lost_by(["2:1:1-2", "1-2:3:1", "2:1:2"]) == [(1, 3, 1), (2, 1, 1), (2, 1, 2), (2, 3, 1)]
+expect lost_by(["all:all:all"]).size == 18
