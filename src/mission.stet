@@ -1,0 +1,17 @@
+// All that's fixed before the leader draws its threshold.
+import ./glider { Choice }
+import ./loss { Pattern, Transmission }
+
+pub type RoundLimit = Int where it >= 1
+
+pub data Mission {
+  wishes: List<Choice>,  // One for each glider, by id.
+  round_limit: RoundLimit,
+  losses: Pattern,
+} where wishes.size >= 2
+
+// Whether the network delivers a message between the gliders with these ids. Rounds count from 1.
+pub fn Mission.delivers(self, sender: Size, receiver: Size, round: Int) -> Bool {
+  sender != receiver
+    and not @losses.loses(Transmission { sender: sender + 1, receiver: receiver + 1, round })
+}

@@ -1,0 +1,100 @@
+// Missions for tests, and a slow model of the protocol. The model keeps no state for a glider and
+// passes no messages. It works from which chains of messages get through.
+import random
+import ./glider { Choice }
+import ./loss
+import ./mission { Mission }
+
+pub fn mission_of(wishes: [Choice], round_limit: Int, outages: Str = "") -> Mission {
+  var losses = loss.Pattern()
+  for text in outages.words() { losses.add(loss.parse_outage(text) else panic("bad outage")) }
+  Mission { wishes, round_limit, losses }
+}
+
+// `lost` holds (sender's id, receiver's id, round).
+pub data World { wishes: List<Choice>, round_limit: Int, lost: List<(Int, Int, Int)> }
+
+pub fn all_messages(fleet_size: Int, round_limit: Int) -> List<(Int, Int, Int)> {
+  var messages = List<(Int, Int, Int)>()
+  for round in 1..=round_limit {
+    for sender in 0..fleet_size {
+      for receiver in 0..fleet_size {
+        if sender != receiver { messages.push((sender, receiver, round)) }
+      }
+    }
+  }
+
+  messages
+}
+
+pub fn World.outages(self) -> List<Text> {
+  @lost.map(((sender, receiver, round)) => "{sender + 1}:{receiver + 1}:{round}")
+}
+
+pub fn World.mission(self) -> Mission { mission_of(@wishes, @round_limit, @outages().join(" ")) }
+
+// Whether what `origin` knew after round `start` can have reached `target` after round `end`.
+pub fn World.flows(self, origin: Int, start: Int, target: Int, end: Int) -> Bool {
+  var reached = List.filled_by(@wishes.size, id => id == origin)
+  for round in start + 1..=end {
+    before = copy reached
+    for (sender, receiver, _) in all_messages(@wishes.size, 1) {
+      if before[sender] and not @lost.has((sender, receiver, round)) { reached[receiver] = true }
+    }
+  }
+
+  reached[target]
+}
+
+// Every glider's level, at the start and after each round.
+pub fn World.levels(self) -> List<List<Int>> {
+  var history = List<List<Int>>()
+  for round in 0..=@round_limit {
+    levels = List.filled_by(@wishes.size, id => {
+      var level = Int.max_value()
+      for other in 0..@wishes.size {
+        var best = -1
+        for earlier in 0..round {
+          if @flows(other, earlier, id, round) { best = max(best, history[earlier][other]) }
+        }
+
+        if other != id { level = min(level, best + 1) }
+      }
+
+      level
+    })
+
+    history.push(levels)
+  }
+
+  history
+}
+
+pub fn World.decisions(self, threshold: Int) -> List<Choice> {
+  @levels()[@round_limit].map(level => {
+    if level >= threshold and not @wishes.has(:stay) { Choice.surface } else { Choice.stay }
+  })
+}
+
+pub type FleetSize = Int where 2 <= it <= 5
+pub type FewRounds = Int where 1 <= it <= 7
+pub type Tenths = Int where 0 <= it <= 10
+
+// What a test generates. A loss rate gives both nearly silent and nearly perfect networks.
+pub data Recipe {
+  fleet_size: FleetSize,
+  round_limit: FewRounds,
+  loss_rate: Tenths,
+  all_are_willing: Bool,
+  seed: Int,
+}
+
+pub fn Recipe.world(self) -> World {
+  var rng = random.new(@seed)
+  wishes = List.filled_by(@fleet_size, _ => {
+    if @all_are_willing or rng.below(3) > 0 { Choice.surface } else { Choice.stay }
+  })
+
+  lost = all_messages(@fleet_size, @round_limit).filter(_ => rng.below(10) < @loss_rate)
+  World { wishes, round_limit: @round_limit, lost }
+}
