@@ -1,5 +1,6 @@
 // One run of a mission, with one threshold, over the simulated network.
-import ./glider { Choice, Glider, Threshold, leader }
+import ./glider { Choice, Glider, Message, News, Threshold, leader, support }
+import ./knowledge { knows }
 import ./mission { Mission }
 
 pub type Dive {
@@ -7,6 +8,29 @@ pub type Dive {
   pub readonly threshold: Threshold,
   pub readonly round: Int,  // How many rounds have been played.
   pub readonly gliders: List<Glider>,
+}
+  claim 0 <= @round <= @mission.round_limit and @gliders.size == @mission.wishes.size
+  claim every id, glider in @gliders { glider.id == id }
+  claim every id, glider in @gliders { is_current(glider.news, @mission, @round, id) }
+  claim every glider in @gliders { is_true(glider.news, glider.threshold, @mission, @threshold) }
+
+// Whether `news` holds just the levels that the glider `id` can know of after `round` rounds.
+pub spec fn is_current(news: [News?], mission: Mission, round: Int, id: Int) -> Bool {
+  news.size == mission.wishes.size and every other in 0..news.size {
+    every level: Int {
+      level < 0 or (level < support(news[other])) == knows(mission, round, id, other, level)
+    }
+  }
+}
+
+// Whether every wish in `news` is the real one, and the threshold came along with news of the
+// leader.
+pub spec fn is_true(news: [News?], heard: Threshold?, mission: Mission, drawn: Threshold) -> Bool {
+  news.size == mission.wishes.size
+    and (every other in 0..news.size {
+      if news[other] is some(known) { known.wish == mission.wishes[other] }
+    })
+    and if news[leader] is none { heard is none } else { heard == drawn }
 }
 
 pub fn Dive.new(mission: Mission, threshold: Threshold) -> Dive {
@@ -24,13 +48,46 @@ pub fn Dive.is_over(self) -> Bool { @round == @mission.round_limit }
 pub fn Dive.play_round(edit self) {
   require not @is_over()
 
+  claim @round == old @round + 1
+    and @threshold == old @threshold
+    and identical(@mission, old @mission)
+
   messages = @gliders.map(glider => glider.message())
+  @gliders = List.filled_by(@gliders.size, id => @after_listening(id, messages))
   @round += 1
-  for edit glider in @gliders {
-    for sender, message in messages {
-      if @mission.delivers(sender, glider.id, @round) { glider.receive(message) }
-    }
+}
+
+// Returns the glider `id` as it is once the next round's messages have reached it or been lost.
+fn Dive.after_listening(self, id: Int, messages: [Message]) -> Glider {
+  require 0 <= id < @gliders.size, not @is_over()
+  proved require messages.size == @gliders.size
+  proved require every sender, message in messages {
+    message.news == @gliders[sender].news and message.threshold == @gliders[sender].threshold
   }
+
+  claim result.id == id
+  claim is_current(result.news, @mission, @round + 1, id)
+  claim is_true(result.news, result.threshold, @mission, @threshold)
+
+  var glider = @gliders[id]
+  for sender, message in messages {
+    invariant glider.id == id and is_true(glider.news, glider.threshold, @mission, @threshold)
+    invariant every other in 0..messages.size {
+      every level: Int {
+        other == id
+          or level < 0
+          or (level < support(glider.news[other]))
+            == (knows(@mission, @round, id, other, level) or any source in 0..sender {
+              @mission.delivers(source, id, @round + 1)
+                and knows(@mission, @round, source, other, level)
+            })
+      }
+    }
+
+    if @mission.delivers(sender, id, @round + 1) { glider.receive(message) }
+  }
+
+  glider
 }
 
 pub fn Dive.decisions(self) -> List<Choice> {
