@@ -1,6 +1,6 @@
 // One run of a mission, with one threshold, over the simulated network.
-import ./glider { Choice, Glider, Message, News, Threshold, leader, support }
-import ./knowledge { knows }
+import ./glider { Choice, Glider, Level, Message, News, Threshold, leader, support }
+import ./knowledge { has_reached, knows, nobody_lags_by_two }
 import ./mission { Mission }
 
 pub type Dive {
@@ -34,6 +34,8 @@ pub spec fn is_true(news: [News?], heard: Threshold?, mission: Mission, drawn: T
 }
 
 pub fn Dive.new(mission: Mission, threshold: Threshold) -> Dive {
+  claim identical(result.mission, mission) and result.threshold == threshold and result.round == 0
+
   var gliders = List<Glider>()
   for id, wish in mission.wishes {
     gliders.push(Glider(id, mission.wishes.size, wish, if id == leader { threshold } else { none }))
@@ -90,8 +92,45 @@ fn Dive.after_listening(self, id: Int, messages: [Message]) -> Glider {
   glider
 }
 
+pub fn Dive.levels(self) -> List<Level> {
+  claim result.size == @gliders.size
+  claim every id, level in result {
+    has_reached(@mission, @round, id, level) and not has_reached(@mission, @round, id, level + 1)
+  }
+
+  // No two gliders' levels ever differ by more than one.
+  claim every id, level in result {
+    every other, other_level in result { level <= other_level + 1 }
+  } by {
+    nobody_lags_by_two(@mission, @round, id, level, other, level - 1)
+  }
+
+  @gliders.map(glider => glider.level())
+}
+
 pub fn Dive.decisions(self) -> List<Choice> {
   require @is_over()
 
+  claim are_decisions(result, @mission, @threshold)
+
+  // No glider surfaces unless every glider is willing, and a chain of delivered messages told it
+  // so.
+  claim every id, decision in result {
+    decision == :stay or every other, wish in @mission.wishes {
+      wish == :surface and knows(@mission, @round, id, other, 0)
+    }
+  }
+
   @gliders.map(glider => glider.decide())
+}
+
+// A glider surfaces exactly if all are willing, and its level at the deadline meets the threshold.
+pub spec fn surfaces(mission: Mission, threshold: Int, id: Int) -> Bool {
+  mission.all_are_willing() and has_reached(mission, mission.round_limit, id, threshold)
+}
+
+pub spec fn are_decisions(decisions: [Choice], mission: Mission, threshold: Int) -> Bool {
+  decisions.size == mission.wishes.size and every id, decision in decisions {
+    (decision == :surface) == surfaces(mission, threshold, id)
+  }
 }

@@ -6,7 +6,7 @@ import ./mission { Mission }
 pub spec fn knows(mission: Mission, round: Int, id: Int, other: Int, level: Int) -> Bool {
   decreases (round, Int(id == other))
 
-  if round < 0 or not (0 <= id < mission.wishes.size) { return false }
+  if not (0 <= round <= mission.round_limit and 0 <= id < mission.wishes.size) { return false }
 
   // A glider reaches a level when it knows that all the others have reached the one below.
   if id == other {
@@ -24,4 +24,93 @@ pub spec fn knows(mission: Mission, round: Int, id: Int, other: Int, level: Int)
 
 pub spec fn has_reached(mission: Mission, round: Int, id: Int, level: Int) -> Bool {
   knows(mission, round, id, id, level)
+}
+
+// What a glider knows of another's level is so.
+pub proof fn knowledge_is_true(mission: Mission, round: Int, id: Int, other: Int, level: Int) {
+  require knows(mission, round, id, other, level)
+
+  claim has_reached(mission, round, other, level)
+  decreases round
+
+  if id != other {
+    prove every source in 0..mission.wishes.size {
+      if knows(mission, round - 1, source, other, level) {
+        has_reached(mission, round - 1, other, level)
+      }
+    } by {
+      knowledge_is_true(mission, round - 1, source, other, level)
+    }
+
+    nothing_is_forgotten(mission, round - 1, other, other, level)
+  }
+}
+
+proof fn nothing_is_forgotten(mission: Mission, round: Int, id: Int, other: Int, level: Int) {
+  require knows(mission, round, id, other, level), round < mission.round_limit
+
+  claim knows(mission, round + 1, id, other, level)
+}
+
+pub proof fn lower_levels_are_known(
+  mission: Mission,
+  round: Int,
+  id: Int,
+  other: Int,
+  level: Int,
+  lower: Int,
+) {
+  require knows(mission, round, id, other, level), lower <= level
+
+  claim knows(mission, round, id, other, lower)
+  decreases (round, Int(id == other))
+
+  if id == other {
+    prove every peer in 0..mission.wishes.size {
+      if peer != id and knows(mission, round, id, peer, level - 1) {
+        knows(mission, round, id, peer, lower - 1)
+      }
+    } by {
+      lower_levels_are_known(mission, round, id, peer, level - 1, lower - 1)
+    }
+  } else {
+    prove every source in 0..mission.wishes.size {
+      if knows(mission, round - 1, source, other, level) {
+        knows(mission, round - 1, source, other, lower)
+      }
+    } by {
+      lower_levels_are_known(mission, round - 1, source, other, level, lower)
+    }
+  }
+}
+
+// Once one glider reaches a level, every glider has reached all the levels below it.
+pub proof fn nobody_lags_by_two(
+  mission: Mission,
+  round: Int,
+  id: Int,
+  level: Int,
+  other: Int,
+  lower: Int,
+) {
+  require has_reached(mission, round, id, level), 0 <= other < mission.wishes.size, lower < level
+
+  claim has_reached(mission, round, other, lower)
+
+  if other == id {
+    lower_levels_are_known(mission, round, id, id, level, lower)
+  } else if lower > 0 {
+    lower_levels_are_known(mission, round, id, other, level - 1, lower)
+    knowledge_is_true(mission, round, id, other, lower)
+  }
+}
+
+// If nothing is lost, every glider gains a level in each round.
+pub proof fn perfect_links_raise_levels(mission: Mission, round: Int) {
+  require mission.loses_nothing(), 0 <= round <= mission.round_limit
+
+  claim every id in 0..mission.wishes.size { has_reached(mission, round, id, round) }
+  decreases round
+
+  if round > 0 { perfect_links_raise_levels(mission, round - 1) }
 }

@@ -15,3 +15,15 @@ pub fn Mission.delivers(self, sender: Size, receiver: Size, round: Int) -> Bool 
   sender != receiver
     and not @losses.loses(Transmission { sender: sender + 1, receiver: receiver + 1, round })
 }
+
+pub spec fn Mission.loses_nothing(self) -> Bool {
+  every round in 1..=@round_limit {
+    every sender in 0..@wishes.size {
+      every receiver in 0..@wishes.size { sender == receiver or @delivers(sender, receiver, round) }
+    }
+  }
+}
+
+pub spec fn Mission.all_are_willing(self) -> Bool {
+  every wish in @wishes { wish == :surface }
+}
