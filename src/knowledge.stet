@@ -27,7 +27,7 @@ pub spec fn has_reached(mission: Mission, round: Int, id: Int, level: Int) -> Bo
 }
 
 // What a glider knows of another's level is so.
-pub proof fn knowledge_is_true(mission: Mission, round: Int, id: Int, other: Int, level: Int) {
+proof fn knowledge_is_true(mission: Mission, round: Int, id: Int, other: Int, level: Int) {
   require knows(mission, round, id, other, level)
 
   claim has_reached(mission, round, other, level)
@@ -52,7 +52,7 @@ proof fn nothing_is_forgotten(mission: Mission, round: Int, id: Int, other: Int,
   claim knows(mission, round + 1, id, other, level)
 }
 
-pub proof fn lower_levels_are_known(
+proof fn lower_levels_are_known(
   mission: Mission,
   round: Int,
   id: Int,
@@ -109,7 +109,10 @@ pub proof fn nobody_lags_by_two(
 pub proof fn perfect_links_raise_levels(mission: Mission, round: Int) {
   require mission.loses_nothing(), 0 <= round <= mission.round_limit
 
-  claim every id in 0..mission.wishes.size { has_reached(mission, round, id, round) }
+  claim every id in 0..mission.wishes.size {
+    every level in 0..=round { has_reached(mission, round, id, level) }
+  }
+
   decreases round
 
   if round > 0 { perfect_links_raise_levels(mission, round - 1) }

@@ -1,0 +1,78 @@
+// Runs a mission with every threshold that the leader could draw. They're equally likely, so the
+// fraction that split the fleet is the exact chance of disagreement.
+import ./dive { Dive, are_decisions }
+import ./glider { Choice, Threshold }
+import ./knowledge { nobody_lags_by_two, perfect_links_raise_levels }
+import ./mission { Mission }
+
+// How one dive ended.
+pub data Outcome { threshold: Threshold, decisions: List<Choice> }
+
+pub fn Outcome.is_split(self) -> Bool {
+  claim result == any a in @decisions {
+    any b in @decisions { a != b }
+  }
+
+  @decisions.has(:surface) and @decisions.has(:stay)
+}
+
+pub fn try_every_threshold(mission: Mission) -> List<Outcome> {
+  claim result.size == mission.round_limit
+  claim every at, outcome in result {
+    outcome.threshold == at + 1 and are_decisions(outcome.decisions, mission, at + 1)
+  }
+
+  // For a fixed loss pattern, at most one threshold splits the fleet.
+  claim result.count(outcome => outcome.is_split()) <= 1
+
+  // A fleet that always stayed would never split, so say when it has to surface.
+  claim if mission.all_are_willing() and mission.loses_nothing() {
+    every outcome in result { not outcome.decisions.has(:stay) }
+  } by {
+    perfect_links_raise_levels(mission, mission.round_limit)
+  }
+
+  var outcomes = List<Outcome>()
+  for tried in 0..mission.round_limit {
+    invariant outcomes.size == tried
+    invariant every at, outcome in outcomes {
+      outcome.threshold == at + 1 and are_decisions(outcome.decisions, mission, at + 1)
+    }
+
+    invariant outcomes.count(outcome => outcome.is_split()) <= 1
+
+    outcome = try_threshold(mission, tried + 1)
+    prove every earlier in outcomes { not (earlier.is_split() and outcome.is_split()) } by {
+      all_surface_below_a_split(mission, earlier, outcome)
+    }
+
+    outcomes.push(outcome)
+  }
+
+  outcomes
+}
+
+fn try_threshold(mission: Mission, threshold: Threshold) -> Outcome {
+  claim result.threshold == threshold and are_decisions(result.decisions, mission, threshold)
+
+  var dive = Dive(mission, threshold)
+  while not dive.is_over() {
+    invariant identical(dive.mission, mission) and dive.threshold == threshold
+
+    dive.play_round()
+  }
+
+  Outcome { threshold, decisions: dive.decisions() }
+}
+
+proof fn all_surface_below_a_split(mission: Mission, lower: Outcome, higher: Outcome) {
+  require lower.threshold < higher.threshold
+  require are_decisions(lower.decisions, mission, lower.threshold)
+  require are_decisions(higher.decisions, mission, higher.threshold)
+
+  claim not (lower.decisions.has(:stay) and higher.decisions.has(:surface))
+
+  if higher.decisions.find(:surface) is some(id) and lower.decisions.find(:stay) is some(other) {
+    nobody_lags_by_two(mission, mission.round_limit, id, higher.threshold, other, lower.threshold)
+  }
+}

@@ -1,0 +1,27 @@
+import ./model { Recipe, mission_of }
+
+fn splitting_thresholds(mission: Mission) -> List<Int> {
+  try_every_threshold(mission)
+    .filter(outcome => outcome.is_split())
+    .map(outcome => outcome.threshold)
+}
+
+expect splitting_thresholds(mission_of([:surface; 2], 1, "1:2:1")) == [1]
+expect splitting_thresholds(mission_of([:surface; 3], 6)) == []
+expect splitting_thresholds(mission_of([:surface; 3], 6, "all:all:all")) == []
+expect splitting_thresholds(mission_of([:surface, :stay, :surface], 6, "1:2:6")) == []
+
+test "the network can make any one threshold the bad one" {
+  round = each(1..=6)
+  mission = mission_of([:surface; 3], 6, "1:2:{round} all:all:{round + 1}-")
+  expect splitting_thresholds(mission) == [round]
+}
+
+test "every threshold's outcome matches the model" (recipe: Recipe) {
+  world = recipe.world()
+  expected = List.filled_by(world.round_limit, at => {
+    Outcome { threshold: at + 1, decisions: world.decisions(at + 1) }
+  })
+
+  expect try_every_threshold(world.mission()) == expected
+}
