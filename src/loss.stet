@@ -12,6 +12,12 @@ pub data Outage { senders: Span, receivers: Span, rounds: Span }
 
 pub type Pattern { outages: List<Outage> }
 
+pub table Mistake | message: Str {
+  malformed       | "expected FROM:TO:ROUNDS, each like 3, 2-5, 4- or all, counting from 1"
+  no_such_glider  | "it names a glider that isn't in the fleet"
+  same_glider     | "a glider sends nothing to itself"
+}
+
 pub fn Span.has(self, number: Int) -> Bool { @first <= number <= (@last else number) }
 
 // Reads "3", "2-5", "4-" or "all".
@@ -31,13 +37,29 @@ fn parse_number(text: Str) -> Int? {
 }
 
 // Reads FROM:TO:ROUNDS, as in "1:all:4-".
-pub fn parse_outage(text: Str) -> Outage? {
+fn parse_outage(text: Str) -> Outage? {
   [senders, receivers, rounds] = text.split(':').list() else return none
   Outage {
     senders: try parse_span(senders),
     receivers: try parse_span(receivers),
     rounds: try parse_span(rounds),
   }
+}
+
+// A mistyped glider is refused, since ignoring it would make the network look better than it is.
+// Rounds aren't checked, so that one pattern can be tried against several deadlines.
+pub fn read_outage(text: Str, fleet_size: Size) -> Outage {
+  outage = parse_outage(text) else fail Mistake.malformed
+  senders = outage.senders.ends_in(fleet_size) else fail Mistake.no_such_glider
+  receivers = outage.receivers.ends_in(fleet_size) else fail Mistake.no_such_glider
+  if senders == receivers and senders.0 == senders.1 { fail Mistake.same_glider }
+  outage
+}
+
+// Returns the span's first and last gliders, or none if the fleet lacks either.
+fn Span.ends_in(self, fleet_size: Size) -> (Int, Int)? {
+  last = @last else fleet_size
+  if @first <= last <= fleet_size { (@first, last) } else { none }
 }
 
 pub fn Outage.covers(self, sent: Transmission) -> Bool {

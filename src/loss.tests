@@ -13,6 +13,14 @@ test "an outage needs exactly three spans" {
   expect parse_outage(each("", "1:2", "1:2:", "1:2:3:4", "x:2:3", "1:x:3", "1:2:x")) is none
 }
 
+test "an outage has to name a link of the fleet" {
+  expect read_outage(each("4:1:1", "1:4:1", "2-4:1:1", "1:4-:1"), 3) fails :no_such_glider
+  expect read_outage(each("2:2:all", "3-:3:1"), 3) fails :same_glider
+  for text in ["3:1:1", "1:3-:1", "2-3:2-3:1", "all:all:99"] {
+    expect read_outage(text, 3) == parse_outage(text)
+  }
+}
+
 // Lists what's lost among three gliders in three rounds, as (sender, receiver, round).
 fn lost_by(outages: [Str]) -> List<(Int, Int, Int)> {
   var pattern = Pattern(), lost = List<(Int, Int, Int)>()

@@ -7,7 +7,7 @@ import ./mission { Mission }
 
 pub fn mission_of(wishes: [Choice], round_limit: Int, outages: Str = "") -> Mission {
   var losses = loss.Pattern()
-  for text in outages.words() { losses.add(loss.parse_outage(text) else panic("bad outage")) }
+  for text in outages.words() { losses.add(loss.read_outage(text, wishes.size)) }
   Mission { wishes, round_limit, losses }
 }
 
