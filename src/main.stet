@@ -2,7 +2,7 @@
 import cli
 import io
 import system
-import ./glider { Choice }
+import ./glider { Choice, Threshold }
 import ./loss
 import ./mission { Mission, RoundLimit }
 import ./report
@@ -11,7 +11,8 @@ import ./sweep
 // Simulates underwater gliders that try to surface together, over links that may lose anything.
 // Give one wish for each glider. They're numbered from 1, and glider 1 draws the threshold.
 type Command =
-  | sweep(Plan)  // try every threshold, and print the exact chance of disagreement
+  | sweep(Plan)     // try every threshold, and print the exact chance of disagreement
+  | dive(DivePlan)  // follow one dive, round by round
 
 type Wishes = List<Choice> where it.size >= 2, "needs a wish for each of two or more gliders"
 
@@ -21,7 +22,13 @@ data Plan {
   lose: List<Text>,    // lose these messages. Each part is like 3, 2-5, 4- or all
 }
 
+data DivePlan {
+  plan: Plan,
+  threshold: Threshold?,  // use this threshold, and don't draw one at random
+} where threshold is not some(chosen) or chosen <= plan.rounds, "--threshold is above --rounds"
+
 Command is cli.Cli
+DivePlan is cli.Cli { threshold as "-t --threshold N" }
 
 Plan is cli.Cli {
   wishes as "WISH", rounds as "-r --rounds N", lose as "-l --lose FROM:TO:ROUNDS"
@@ -42,23 +49,28 @@ fn read_mission(plan: Plan) -> Mission {
   Mission { wishes: plan.wishes, round_limit: plan.rounds, losses }
 }
 
-fn run(command: Command) -> Text {
+fn run(command: Command) {
   match command {
     :sweep(plan) => {
       mission = read_mission(plan)
-      report.describe_sweep(mission, sweep.try_every_threshold(mission))
+      text = report.describe_sweep(mission, sweep.try_every_threshold(mission))
+      io.with_stdout(write => write(text))
+    }
+    :dive(options) => {
+      mission = read_mission(options.plan)
+      threshold = options.threshold else (1 + Random.below(mission.round_limit))
+      io.with_stdout(write => report.narrate_dive(mission, threshold, text => write(text)))
     }
   }
 }
 
 fn main() -> u8 {
   command = cli.read<Command>("gliders") catch e { return cli.report(e) }
-  output = run(command) catch e {
-    return io.report(2, "gliders: {system.unquoted_line(e.message)}")
-  }
-
-  io.write_stdout(output) catch e {
-    return io.report(3, "gliders: the output is incomplete: {e}")
+  run(command) catch failure {
+    return match failure {
+      BadInput(bad) => io.report(2, "gliders: {system.unquoted_line(bad.message)}")
+      io.Error(e) => io.report(3, "gliders: the output is incomplete: {e}")
+    }
   }
 
   0

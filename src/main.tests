@@ -75,3 +75,38 @@ test "a mistaken mission is refused" with scenarios {
     }
   })
 }
+
+test "a dive shows each round's levels and losses" with scenarios {
+  expected = """
+    glider 1 holds threshold 3, out of 1-4
+
+    round 1  levels 1 1 1  lost -
+    round 2  levels 2 2 2  lost -
+    round 3  levels 3 3 2  lost 1:3 2:3
+    round 4  levels 3 3 2  lost 1:3 2:3
+
+    threshold  outcome  surface  stay
+    3          SPLIT    1 2      3
+    """
+  with_tool(() => {
+    expect run_command("dive -r 4 -t 3 -l all:3:3- surface surface surface") == printed(expected)
+  })
+}
+
+test "a chosen threshold has to be one that could be drawn" with scenarios {
+  with_tool(() => {
+    expect run_command("dive -r 3 -t 3 stay stay").exit_code == 0
+    expect run_command("dive -r 3 -t 0 stay stay").exit_code == 2
+    expect run_command("dive -r 3 -t 4 stay stay")
+      == refused("--threshold is above --rounds (see --help)")
+  })
+}
+
+test "the leader draws each threshold from 1 to the round limit, and no other" with scenarios {
+  with_tool(() => {
+    var drawn = Set<Text>()
+    for _ in 0..100 { drawn.add(run_command("dive -r 3 stay stay").stdout) }
+    expect drawn
+      == Set.of([1, 2, 3].map(chosen => run_command("dive -r 3 -t {chosen} stay stay").stdout))
+  })
+}

@@ -1,6 +1,7 @@
 // The text that the commands print. Gliders are shown by number, which is their id plus one.
 import unicode
-import ./glider { Choice }
+import ./dive { Dive }
+import ./glider { Choice, Threshold }
 import ./mission { Mission }
 import ./sweep { Outcome }
 
@@ -8,6 +9,28 @@ pub fn describe_sweep(mission: Mission, outcomes: [Outcome]) -> Text {
   splits = outcomes.count(outcome => outcome.is_split())
   chance = "chance of disagreement: {splits}/{outcomes.size}"
   "{describe_mission(mission)}\n\n{outcome_table(outcomes)}\n{chance}\n"
+}
+
+// Plays one dive, and passes `write` each round as it happens, so a long one takes no more memory.
+pub fn narrate_dive<E>(mission: Mission, threshold: Threshold, write: fn(Str) fails E) {
+  write("glider 1 holds threshold {threshold}, out of 1-{mission.round_limit}\n\n")
+
+  var dive = Dive(mission, threshold)
+  while not dive.is_over() {
+    dive.play_round()
+    write(describe_round(dive))
+  }
+
+  write("\n{outcome_table([Outcome { threshold, decisions: dive.decisions() }])}")
+}
+
+fn describe_round(dive: Dive) -> Text {
+  width = "{dive.mission.round_limit}".size
+  round = "{dive.round}".pad_start(width)
+  levels = dive.levels().map(level => "{level}".pad_start(width)).join(" ")
+  lost = lost_messages(dive.mission, dive.round)
+    .map(((sender, receiver)) => "{sender + 1}:{receiver + 1}")
+  "round {round}  levels {levels}  lost {join_or_dash(lost)}\n"
 }
 
 fn describe_mission(mission: Mission) -> Text {
