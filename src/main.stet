@@ -20,6 +20,8 @@ data Plan {
   wishes: Wishes,      // surface or stay, for each glider in order
   rounds: RoundLimit,  // how many rounds of messages there are before the deadline
   lose: List<Text>,    // lose these messages. Each part is like 3, 2-5, 4- or all
+  // lose these too: one FROM:TO:ROUNDS on each line, and # starts a comment
+  loss_file: cli.FileOrDash?,
 }
 
 data DivePlan {
@@ -31,22 +33,43 @@ Command is cli.Cli
 DivePlan is cli.Cli { threshold as "-t --threshold N" }
 
 Plan is cli.Cli {
-  wishes as "WISH", rounds as "-r --rounds N", lose as "-l --lose FROM:TO:ROUNDS"
+  wishes as "WISH",
+  rounds as "-r --rounds N",
+  lose as "-l --lose FROM:TO:ROUNDS",
+  loss_file as "-f --loss-file FILE"
 }
 
 type BadInput { message: Text }
 
 fn read_mission(plan: Plan) -> Mission {
   var losses = loss.Pattern()
-  for text in plan.lose {
-    outage = loss.read_outage(text, plan.wishes.size) catch mistake {
-      fail BadInput { message: "--lose {text}: {mistake.message}" }
-    }
+  for text in plan.lose { losses.add(read_outage(text, plan, "--lose {text}")) }
 
-    losses.add(outage)
+  if plan.loss_file is some(file) {
+    for at, line in read_lines(file) {
+      text = line.cut('#').0.trim()
+      if not text.is_empty() {
+        losses.add(read_outage(text, plan, "{file.text()}, line {at + 1}"))
+      }
+    }
   }
 
   Mission { wishes: plan.wishes, round_limit: plan.rounds, losses }
+}
+
+fn read_outage(text: Str, plan: Plan, place: Str) -> loss.Outage {
+  loss.read_outage(text, plan.wishes.size) catch mistake {
+    fail BadInput { message: "{place}: {mistake.message}" }
+  }
+}
+
+fn read_lines(file: cli.FileOrDash) -> List<Text> {
+  var lines = List<Text>()
+  io.reader_or_stdin(file.path()).each_line(line => lines.push(line.utf8_lossy())) catch e {
+    fail BadInput { message: "{e}" }
+  }
+
+  lines
 }
 
 fn run(command: Command) {

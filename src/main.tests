@@ -1,5 +1,5 @@
 // These tests run the real main on a simulated machine.
-import server/scenarios { CommandResult, run_command }
+import server/scenarios { CommandResult, run_command, write_file }
 import ./model { Recipe }
 
 fn with_tool(scene: fn()) { scenarios.run(main, autostart: false, scene) }
@@ -108,5 +108,29 @@ test "the leader draws each threshold from 1 to the round limit, and no other" w
     for _ in 0..100 { drawn.add(run_command("dive -r 3 stay stay").stdout) }
     expect drawn
       == Set.of([1, 2, 3].map(chosen => run_command("dive -r 3 -t {chosen} stay stay").stdout))
+  })
+}
+
+test "outages can come from a file or standard input, and add to those of --lose" with scenarios {
+  outages = "# a ship passes\r\n1:2:2-3\r\n\n  all:3:4  # and then a wave"
+  plan = "sweep -r 4 surface surface surface -l 2:1:1"
+  with_tool(() => {
+    expected = run_command("{plan} -l 1:2:2-3 -l all:3:4")
+    expect expected.stdout.contains(" 5 of 24 messages lost")
+
+    write_file("losses", outages)
+    expect run_command("{plan} --loss-file losses") == expected
+    expect run_command("{plan} --loss-file -", input: outages) == expected
+  })
+}
+
+test "a loss file that's missing or mistaken is refused" with scenarios {
+  with_tool(() => {
+    expect run_command("sweep -r 3 -f losses stay stay")
+      == refused("\"losses\": no such file or folder")
+
+    write_file("losses", "1:2:1\n\n1:9:1\n")
+    expect run_command("sweep -r 3 -f losses stay stay")
+      == refused("losses, line 3: it names a glider that isn't in the fleet")
   })
 }
