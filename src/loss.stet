@@ -10,7 +10,12 @@ pub data Span { first: Int, last: Int? }
 // Loses every message from one of `senders` to one of `receivers` in one of `rounds`.
 pub data Outage { senders: Span, receivers: Span, rounds: Span }
 
-pub type Pattern { outages: List<Outage> }
+// A recorded pattern has thousands of brief outages, and a sweep asks about each message once for
+// every threshold. So a brief outage is filed under each of its rounds.
+pub type Pattern { brief_by_round: Map<Int, List<Outage>>, lasting: List<Outage> }
+
+// This only trades memory for speed. It doesn't change what's lost.
+const max_brief_rounds = 32
 
 pub table Mistake | message: Str {
   malformed       | "expected FROM:TO:ROUNDS, each like 3, 2-5, 4- or all, counting from 1"
@@ -69,7 +74,7 @@ pub fn Outage.covers(self, sent: Transmission) -> Bool {
 pub fn Pattern.new() -> Pattern {
   claim every sent: Transmission { not result.loses(sent) }
 
-  Pattern { outages: [] }
+  Pattern { brief_by_round: Map(), lasting: [] }
 }
 
 pub fn Pattern.add(edit self, outage: Outage) {
@@ -77,9 +82,21 @@ pub fn Pattern.add(edit self, outage: Outage) {
     @loses(sent) == ((old self).loses(sent) or outage.covers(sent))
   }
 
-  @outages.push(outage)
+  first = outage.rounds.first
+  if outage.rounds.last is some(last) and 1 <= first <= last and last - first < max_brief_rounds {
+    for round in first..=last {
+      invariant every sent: Transmission {
+        @loses(sent) == ((old self).loses(sent) or (sent.round < round and outage.covers(sent)))
+      }
+
+      @brief_by_round.get_or_insert(round, []).push(outage)
+    }
+  } else {
+    @lasting.push(outage)
+  }
 }
 
 pub fn Pattern.loses(self, sent: Transmission) -> Bool {
-  @outages.any(outage => outage.covers(sent))
+  @lasting.any(outage => outage.covers(sent))
+    or (@brief_by_round.get(sent.round) is some(brief) and brief.any(outage => outage.covers(sent)))
 }

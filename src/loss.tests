@@ -46,3 +46,13 @@ expect lost_by(["1:2:3"]) == [(1, 2, 3)]
 expect lost_by(["3:all:2-"]) == [(3, 1, 2), (3, 1, 3), (3, 2, 2), (3, 2, 3)]
 expect lost_by(["2:1:1-2", "1-2:3:1", "2:1:2"]) == [(1, 3, 1), (2, 1, 1), (2, 1, 2), (2, 3, 1)]
 expect lost_by(["all:all:all"]).size == 18
+
+test "brief and lasting outages end where they say" {
+  first = each(2, Int.max_value() - max_brief_rounds - 1)
+  last = first + each(0, max_brief_rounds - 1, max_brief_rounds)
+  var pattern = Pattern()
+  pattern.add(read_outage("1:2:{first}-{last}", 2))
+  for round in first - 1..=last + 1 {
+    expect pattern.loses(Transmission { sender: 1, receiver: 2, round }) == (first <= round <= last)
+  }
+}

@@ -14,3 +14,13 @@ fleet=$(yes surface | head -n 100)
 "$PROGRAM" sweep --rounds 10 --lose all:100:5- $fleet > out
 expect_line '5  *SPLIT .* 99  *100'
 expect_line 'chance of disagreement: 1/10'
+
+# A long recorded pattern, with a line for each message, gives the same report as its short form.
+for round in $(seq 401 1000); do
+  for sender in 1 2 3 4; do printf '%s\n' "$sender:5:$round" "5:$sender:$round"; done
+done > losses
+fleet=$(yes surface | head -n 5)
+"$PROGRAM" sweep --rounds 1000 --loss-file losses $fleet > out
+"$PROGRAM" sweep --rounds 1000 --lose all:5:401- --lose 5:all:401- $fleet | diff - out
+expect_line '5 gliders, 1,000 rounds, 4,800 of 20,000 messages lost'
+expect_line '1-400  *all surface .*'
