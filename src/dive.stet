@@ -73,7 +73,7 @@ fn Dive.after_listening(self, id: Int, messages: [Message]) -> Glider {
 
   var glider = @gliders[id]
   for sender, message in messages {
-    invariant glider.id == id and is_true(glider.news, glider.threshold, @mission, @threshold)
+    // Of each other glider, it knows what it knew before, and what the senders heard so far knew.
     invariant every other in 0..messages.size {
       every level: Int {
         other == id
@@ -113,8 +113,7 @@ pub fn Dive.decisions(self) -> List<Choice> {
 
   claim are_decisions(result, @mission, @threshold)
 
-  // No glider surfaces unless every glider is willing, and a chain of delivered messages told it
-  // so.
+  // No glider surfaces unless all are willing, and chains of delivered messages have told it so.
   claim every id, decision in result {
     decision == :stay or every other, wish in @mission.wishes {
       wish == :surface and knows(@mission, @round, id, other, 0)

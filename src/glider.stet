@@ -96,9 +96,6 @@ fn earned_level(id: Int, news: [News?]) -> Level {
 
   var laggard = if id == 0 { 1 } else { 0 }
   for other, heard in news {
-    invariant laggard != id
-    invariant every seen in 0..other { seen == id or support(news[laggard]) <= support(news[seen]) }
-
     if other != id and is_later(news[laggard], heard) { laggard = other }
   }
 

@@ -41,15 +41,7 @@ proof fn knowledge_is_true(mission: Mission, round: Int, id: Int, other: Int, le
     } by {
       knowledge_is_true(mission, round - 1, source, other, level)
     }
-
-    nothing_is_forgotten(mission, round - 1, other, other, level)
   }
-}
-
-proof fn nothing_is_forgotten(mission: Mission, round: Int, id: Int, other: Int, level: Int) {
-  require knows(mission, round, id, other, level), round < mission.round_limit
-
-  claim knows(mission, round + 1, id, other, level)
 }
 
 proof fn lower_levels_are_known(

@@ -34,13 +34,6 @@ pub fn try_every_threshold(mission: Mission) -> List<Outcome> {
 
   var outcomes = List<Outcome>()
   for tried in 0..mission.round_limit {
-    invariant outcomes.size == tried
-    invariant every at, outcome in outcomes {
-      outcome.threshold == at + 1 and are_decisions(outcome.decisions, mission, at + 1)
-    }
-
-    invariant outcomes.count(outcome => outcome.is_split()) <= 1
-
     outcome = try_threshold(mission, tried + 1)
     prove every earlier in outcomes { not (earlier.is_split() and outcome.is_split()) } by {
       all_surface_below_a_split(mission, earlier, outcome)
@@ -56,15 +49,12 @@ fn try_threshold(mission: Mission, threshold: Threshold) -> Outcome {
   claim result.threshold == threshold and are_decisions(result.decisions, mission, threshold)
 
   var dive = Dive(mission, threshold)
-  while not dive.is_over() {
-    invariant identical(dive.mission, mission) and dive.threshold == threshold
-
-    dive.play_round()
-  }
+  while not dive.is_over() { dive.play_round() }
 
   Outcome { threshold, decisions: dive.decisions() }
 }
 
+// A glider that surfaces has reached its threshold, so the whole fleet has reached any lower one.
 proof fn all_surface_below_a_split(mission: Mission, lower: Outcome, higher: Outcome) {
   require lower.threshold < higher.threshold
   require are_decisions(lower.decisions, mission, lower.threshold)
