@@ -88,7 +88,7 @@ fn run(command: Command) {
 }
 
 fn main() -> u8 {
-  command = cli.read<Command>("gliders") catch e { return cli.report(e) }
+  command = cli.read<Command>("gliders", reject_repeats: true) catch e { return cli.report(e) }
   run(command) catch failure {
     return match failure {
       BadInput(bad) => io.report(2, "gliders: {system.unquoted_line(bad.message)}")

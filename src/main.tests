@@ -134,3 +134,11 @@ test "a loss file that's missing or mistaken is refused" with scenarios {
       == refused("losses, line 3: it names a glider that isn't in the fleet")
   })
 }
+
+test "a second loss file is refused, and doesn't silently replace the first" with scenarios {
+  with_tool(() => {
+    write_file("losses", "1:2:1")
+    expect run_command("sweep -r 3 --loss-file losses --loss-file - stay stay")
+      == refused("--loss-file was given twice (see --help)")
+  })
+}
