@@ -15,3 +15,12 @@
 4. If every glider is willing and no message is lost, they all surface.
 5. The reported chance of disagreement is exact: every threshold is tried, and counted once.
 6. A glider knows just what the messages that reached it could have told it.
+
+## Other rules
+- A mission needs at least two gliders and one round. Neither has an upper limit.
+- A loss that names a glider outside the fleet, or only a glider's link to itself, is refused.
+- A loss in rounds after the deadline is allowed, and changes nothing.
+- Losses may overlap, and a message is counted as lost only once.
+- `--threshold` has to be one that could be drawn. Only `--lose` may be repeated.
+- The fraction isn't reduced: it's the thresholds that split the fleet over all of them, as in `0/6`.
+- The exit code is 0 even if the fleet splits, 2 for bad input, and 3 if output couldn't be written.
