@@ -72,25 +72,43 @@ fn read_lines(file: cli.FileOrDash) -> List<Text> {
   lines
 }
 
-fn run(command: Command) {
+// All output goes through `write_stdout`, which fails if the reader has gone. The other ways to
+// print would end the program there, with an exit code that isn't ours.
+fn run() {
+  command = cli.read<Command>("gliders", reject_repeats: true, prints_help: false) catch e {
+    if e.reason != :help { fail e }
+    return io.write_stdout(e.help.map(line => "{line}\n").join(""))
+  }
+
   match command {
-    :sweep(plan) => {
-      mission = read_mission(plan)
-      text = report.describe_sweep(mission, sweep.try_every_threshold(mission))
-      io.with_stdout(write => write(text))
-    }
+    :sweep(plan) => print_sweep(read_mission(plan))
     :dive(options) => {
       mission = read_mission(options.plan)
-      threshold = options.threshold else (1 + Random.below(mission.round_limit))
-      io.with_stdout(write => report.narrate_dive(mission, threshold, text => write(text)))
+      print_dive(mission, options.threshold else (1 + Random.below(mission.round_limit)))
     }
   }
 }
 
+fn print_sweep(mission: Mission) {
+  io.write_stdout(report.describe_sweep(mission, sweep.try_every_threshold(mission)))
+}
+
+// A write for each round would slow a long dive, so they're batched unless someone is watching.
+fn print_dive(mission: Mission, threshold: Threshold) {
+  batch_bytes = if Terminal.is_terminal(:output) { 0 } else { 16_384 }
+  var batch = ""
+  report.narrate_dive(mission, threshold, text => {
+    batch.add(text)
+    if batch.size >= batch_bytes { io.write_stdout(replace(edit batch, "")) }
+  })
+
+  io.write_stdout(batch)
+}
+
 fn main() -> u8 {
-  command = cli.read<Command>("gliders", reject_repeats: true) catch e { return cli.report(e) }
-  run(command) catch failure {
+  run() catch failure {
     return match failure {
+      cli.Error(e) => cli.report(e)
       BadInput(bad) => io.report(2, "gliders: {system.unquoted_line(bad.message)}")
       io.Error(e) => io.report(3, "gliders: the output is incomplete: {e}")
     }

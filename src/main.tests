@@ -1,5 +1,5 @@
 // These tests run the real main on a simulated machine.
-import server/scenarios { CommandResult, run_command, write_file }
+import server/scenarios { CommandResult, run_command, start_command, write_file }
 import ./model { Recipe }
 
 fn with_tool(scene: fn()) { scenarios.run(main, autostart: false, scene) }
@@ -140,5 +140,26 @@ test "a second loss file is refused, and doesn't silently replace the first" wit
     write_file("losses", "1:2:1")
     expect run_command("sweep -r 3 --loss-file losses --loss-file - stay stay")
       == refused("--loss-file was given twice (see --help)")
+  })
+}
+
+test "output that can't be written is reported, with exit code 3" with scenarios {
+  command = each("sweep", "dive")
+  with_tool(() => {
+    // It waits for its losses, so the reader has gone before anything is printed.
+    tool = start_command("{command} -r 3 -f - stay stay")
+    tool.close_output()
+    tool.close_input()
+    expect tool.wait_for_exit(1s) == 3
+    expect tool.stderr().starts_with("gliders: the output is incomplete: ")
+  })
+}
+
+test "help is printed, and isn't an error" with scenarios {
+  with_tool(() => {
+    help = run_command("--help")
+    expect help.exit_code == 0 and help.stderr == ""
+    expect help.stdout.starts_with("usage: gliders COMMAND\nSimulates underwater gliders ")
+    expect run_command("dive --help").stdout.contains("--threshold N")
   })
 }
