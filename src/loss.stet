@@ -1,5 +1,6 @@
 // Loss patterns, which say what the simulated network drops. They are written by users, so here
 // gliders and rounds are both numbered from 1.
+part notation
 
 // One glider's message to another, in one round.
 pub data Transmission { sender: Int, receiver: Int, round: Int }
