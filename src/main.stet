@@ -3,7 +3,7 @@ import cli
 import io
 import system
 import ./glider { Choice, Threshold }
-import ./loss
+import ./loss { Transmission }
 import ./mission { Mission, RoundLimit }
 import ./report
 import ./sweep
@@ -42,12 +42,41 @@ Plan is cli.Cli {
 type BadInput { message: Text }
 
 fn read_mission(plan: Plan) -> Mission {
+  claim if succeeds {
+    result.wishes == plan.wishes and result.round_limit == plan.rounds
+  }
+
+  claim if succeeds and plan.loss_file is some(file) {
+    any read_lines(opened) returned _ { identical(opened, file) }
+  }
+
+  // A message is lost exactly if a --lose or a line of the loss file covers it.
+  claim if succeeds {
+    every sent: Transmission {
+      result.losses.loses(sent)
+        == (options_lose(plan.lose, plan, sent)
+          or any read_lines(_) returned lines { lines_lose(lines, plan, sent) })
+    }
+  }
+
   var losses = loss.Pattern()
-  for text in plan.lose { losses.add(read_outage(text, plan, "--lose {text}")) }
+  for at, text in plan.lose {
+    invariant every sent: Transmission {
+      losses.loses(sent) == options_lose(plan.lose[..at], plan, sent)
+    }
+
+    losses.add(read_outage(text, plan, "--lose {text}"))
+  }
 
   if plan.loss_file is some(file) {
-    for at, line in read_lines(file) {
-      text = line.cut('#').0.trim()
+    lines = read_lines(file)
+    for at, line in lines {
+      invariant every sent: Transmission {
+        losses.loses(sent)
+          == (options_lose(plan.lose, plan, sent) or lines_lose(lines[..at], plan, sent))
+      }
+
+      text = without_comment(line)
       if not text.is_empty() {
         losses.add(read_outage(text, plan, "{file.text()}, line {at + 1}"))
       }
@@ -57,7 +86,27 @@ fn read_mission(plan: Plan) -> Mission {
   Mission { wishes: plan.wishes, round_limit: plan.rounds, losses }
 }
 
+spec fn options_lose(texts: [Text], plan: Plan, sent: Transmission) -> Bool {
+  any text in texts { text_loses(text, plan, sent) }
+}
+
+spec fn lines_lose(lines: [Text], plan: Plan, sent: Transmission) -> Bool {
+  any line in lines {
+    not without_comment(line).is_empty() and text_loses(without_comment(line), plan, sent)
+  }
+}
+
+spec fn text_loses(text: Str, plan: Plan, sent: Transmission) -> Bool {
+  loss.read_outage(text, plan.wishes.size) returns outage and outage.covers(sent)
+}
+
+fn without_comment(line: Str) -> Str { line.cut('#').0.trim() }
+
 fn read_outage(text: Str, plan: Plan, place: Str) -> loss.Outage {
+  claim if succeeds {
+    every sent: Transmission { result.covers(sent) == text_loses(text, plan, sent) }
+  }
+
   loss.read_outage(text, plan.wishes.size) catch mistake {
     fail BadInput { message: "{place}: {mistake.message}" }
   }
