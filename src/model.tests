@@ -98,3 +98,49 @@ pub fn Recipe.world(self) -> World {
   lost = all_messages(@fleet_size, @round_limit).filter(_ => rng.below(10) < @loss_rate)
   World { wishes, round_limit: @round_limit, lost }
 }
+
+// A mission as a user would ask for it, and the world that they mean. The lost messages are worked
+// out as the outages are written, and never by reading them.
+pub data Request { world: World, outages: List<Text> }
+
+// One of FROM, TO and ROUNDS, and the numbers that it stands for.
+data Part { text: Text, first: Int, last: Int }
+
+fn draw_part(edit rng: random.Rng, highest: Int) -> Part {
+  first = 1 + rng.below(highest)
+  last = first + rng.below(highest - first + 1)
+  match rng.below(4) {
+    0 => Part { text: "{first}", first, last: first }
+    1 => Part { text: "{first}-{last}", first, last }
+    2 => Part { text: "{first}-", first, last: highest }
+    else => Part { text: "all", first: 1, last: highest }
+  }
+}
+
+// The outages take every form. They may overlap, and may start or end after the deadline.
+pub fn draw_request(fleet_size: Int, round_limit: Int, seed: Int) -> Request {
+  var rng = random.new(seed), wishes = List.filled(fleet_size, Choice.surface)
+  if rng.below(8) == 0 { wishes[rng.below(fleet_size)] = :stay }
+
+  var outages = List<Text>(), lost = Set<(Int, Int, Int)>()
+  for _ in 0..=rng.below(4) {
+    senders = draw_part(edit rng, fleet_size)
+    receivers = draw_part(edit rng, fleet_size)
+    rounds = draw_part(edit rng, round_limit + 2)
+    links = all_messages(fleet_size, 1).filter(((sender, receiver, _)) => {
+      senders.first <= sender + 1 <= senders.last
+        and receivers.first <= receiver + 1 <= receivers.last
+    })
+
+    // The program refuses an outage of just a glider's link to itself.
+    if links.is_empty() { continue }
+    outages.push("{senders.text}:{receivers.text}:{rounds.text}")
+    for (sender, receiver, _) in links {
+      for round in rounds.first..=min(rounds.last, round_limit) {
+        lost.add((sender, receiver, round))
+      }
+    }
+  }
+
+  Request { world: World { wishes, round_limit, lost: lost.keys() }, outages }
+}

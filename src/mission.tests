@@ -1,0 +1,17 @@
+import ./model { all_messages, draw_request, mission_of }
+
+// These reach gliders with two digits, and outages that are too long to be filed by round.
+type LargerFleet = Int where 2 <= it <= 12
+type ManyRounds = Int where 1 <= it <= 100
+
+test "ranges, open ranges and `all` lose just what they name" (
+  fleet_size: LargerFleet,
+  round_limit: ManyRounds,
+  seed: Int,
+) {
+  request = draw_request(fleet_size, round_limit, seed)
+  mission = mission_of(request.world.wishes, round_limit, request.outages.join(" "))
+  lost = all_messages(fleet_size, round_limit)
+    .filter(((sender, receiver, round)) => not mission.delivers(sender, receiver, round))
+  expect Set.of(lost) == Set.of(request.world.lost)
+}
