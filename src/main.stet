@@ -130,7 +130,7 @@ fn run() {
   }
 
   match command {
-    :sweep(plan) => print_sweep(read_mission(plan))
+    :sweep(plan) => run_sweep(plan)
     :dive(options) => {
       mission = read_mission(options.plan)
       print_dive(mission, options.threshold else (1 + Random.below(mission.round_limit)))
@@ -138,7 +138,18 @@ fn run() {
   }
 }
 
-fn print_sweep(mission: Mission) {
+fn run_sweep(plan: Plan) {
+  // The chance that's printed is the exact one for this plan, and at most one in the round limit.
+  claim if succeeds {
+    any read_mission(given) returned mission {
+      identical(given, plan)
+        and io.printed() is some(output)
+        and report.gives_exact_chance(output, mission)
+        and sweep.split_count(mission) <= 1
+    }
+  }
+
+  mission = read_mission(plan)
   io.write_stdout(report.describe_sweep(mission, sweep.try_every_threshold(mission)))
 }
 

@@ -3,9 +3,25 @@ import unicode
 import ./dive { Dive }
 import ./glider { Choice, Threshold }
 import ./mission { Mission }
-import ./sweep { Outcome }
+import ./sweep { Outcome, is_sweep, split_count, splits_are_counted }
+
+// Whether the last line of `report` gives the thresholds that split the fleet, out of all of them.
+pub spec fn gives_exact_chance(report: [u8], mission: Mission) -> Bool {
+  report.ends_with(
+    "\nchance of disagreement: ".bytes
+      + signed_decimal(split_count(mission))
+      + ['/']
+      + signed_decimal(mission.round_limit)
+      + ['\n']
+  )
+}
 
 pub fn describe_sweep(mission: Mission, outcomes: [Outcome]) -> Text {
+  proved require is_sweep(outcomes, mission)
+
+  claim gives_exact_chance(result, mission)
+
+  proof splits_are_counted(outcomes, mission)
   splits = outcomes.count(outcome => outcome.is_split())
   chance = "chance of disagreement: {splits}/{outcomes.size}"
   "{describe_mission(mission)}\n\n{outcome_table(outcomes)}\n{chance}\n"

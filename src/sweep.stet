@@ -1,6 +1,6 @@
 // Runs a mission with every threshold that the leader could draw. They're equally likely, so the
 // fraction that split the fleet is the exact chance of disagreement.
-import ./dive { Dive, are_decisions }
+import ./dive { Dive, are_decisions, surfaces }
 import ./glider { Choice, Threshold }
 import ./knowledge { nobody_lags_by_two, perfect_links_raise_levels }
 import ./mission { Mission }
@@ -16,11 +16,32 @@ pub fn Outcome.is_split(self) -> Bool {
   @decisions.has(:surface) and @decisions.has(:stay)
 }
 
-pub fn try_every_threshold(mission: Mission) -> List<Outcome> {
-  claim result.size == mission.round_limit
-  claim every at, outcome in result {
+// Whether, with this threshold, one glider surfaces and another stays.
+pub spec fn splits_fleet(mission: Mission, threshold: Int) -> Bool {
+  (any id in 0..mission.wishes.size { surfaces(mission, threshold, id) })
+    and any id in 0..mission.wishes.size { not surfaces(mission, threshold, id) }
+}
+
+// How many of the thresholds that could be drawn split the fleet.
+pub spec fn split_count(mission: Mission) -> Int {
+  range_list(1, mission.round_limit + 1).count(threshold => splits_fleet(mission, threshold))
+}
+
+// Whether these are the true outcomes of all the thresholds, in order.
+pub spec fn is_sweep(outcomes: [Outcome], mission: Mission) -> Bool {
+  outcomes.size == mission.round_limit and every at, outcome in outcomes {
     outcome.threshold == at + 1 and are_decisions(outcome.decisions, mission, at + 1)
   }
+}
+
+pub proof fn splits_are_counted(outcomes: [Outcome], mission: Mission) {
+  require is_sweep(outcomes, mission)
+
+  claim outcomes.count(outcome => outcome.is_split()) == split_count(mission)
+}
+
+pub fn try_every_threshold(mission: Mission) -> List<Outcome> {
+  claim is_sweep(result, mission)
 
   // For a fixed loss pattern, at most one threshold splits the fleet.
   claim result.count(outcome => outcome.is_split()) <= 1
