@@ -2,6 +2,7 @@
 import cli
 import io
 import system
+import ./dive { Dive }
 import ./glider { Choice, Threshold }
 import ./loss { Transmission }
 import ./mission { Mission, RoundLimit }
@@ -131,10 +132,7 @@ fn run() {
 
   match command {
     :sweep(plan) => run_sweep(plan)
-    :dive(options) => {
-      mission = read_mission(options.plan)
-      print_dive(mission, options.threshold else (1 + Random.below(mission.round_limit)))
-    }
+    :dive(options) => run_dive(options)
   }
 }
 
@@ -151,6 +149,26 @@ fn run_sweep(plan: Plan) {
 
   mission = read_mission(plan)
   io.write_stdout(report.describe_sweep(mission, sweep.try_every_threshold(mission)))
+}
+
+fn run_dive(options: DivePlan) {
+  // Unless it's chosen, the threshold comes from a single draw, which has one result for each
+  // threshold. Those results are equally likely, so the thresholds are too.
+  claim before Dive.new(_, played) {
+    if options.threshold is some(chosen) {
+      played == chosen
+    } else {
+      Random.below.calls.size == 1
+        and any Random.below(limit) returned drawn {
+          limit == options.plan.rounds and played == drawn + 1
+        }
+    }
+  }
+
+  claim if succeeds { Dive.new.calls.size == 1 }
+
+  mission = read_mission(options.plan)
+  print_dive(mission, options.threshold else (1 + Random.below(mission.round_limit)))
 }
 
 // A write for each round would slow a long dive, so they're batched unless someone is watching.
