@@ -1,6 +1,6 @@
 // These tests run the real main on a simulated machine.
 import server/scenarios { CommandResult, run_command, start_command, write_file }
-import ./model { Recipe }
+import ./model { DozenRounds, FleetSize, Recipe, Request, World, all_messages, draw_request }
 
 fn with_tool(scene: fn()) { scenarios.run(main, autostart: false, scene) }
 
@@ -41,19 +41,76 @@ test "one unwilling glider keeps everyone down" with scenarios {
   })
 }
 
-test "the printed chance and losses match the model" (recipe: Recipe) with scenarios {
-  world = recipe.world()
-  var splits = 0
-  for threshold in 1..=world.round_limit {
-    if Set.of(world.decisions(threshold)).size > 1 { splits += 1 }
+// Reads a printed table back, with a separate row for each threshold that it names.
+fn read_table(table: Str) -> List<List<Text>> {
+  lines = table.lines().map(line => read_cells(line))
+  expect lines[0] == ["threshold", "outcome", "surface", "stay"]
+
+  var rows = List<List<Text>>()
+  for cells in lines[1..] {
+    (start, end) = cells[0].cut('-')
+    first = start.to_int() else panic("a row has no threshold")
+    last = (end else start).to_int() else panic("a row has no last threshold")
+    expect end is none or first < last
+    if rows.last() is some(above) { expect above[1..] != cells[1..] }
+
+    for threshold in first..=last {
+      var row = copy cells
+      row[0] = "{threshold}"
+      rows.push(row)
+    }
   }
 
-  words = world.wishes.map(wish => "{wish.name}") + world.outages().map(outage => "-l {outage}")
+  rows
+}
+
+// Columns are at least two spaces apart.
+fn read_cells(line: Str) -> List<Text> {
+  line.split_text("  ").map(cell => "{cell.trim()}").filter(cell => not cell.is_empty())
+}
+
+fn model_row(world: World, threshold: Int) -> List<Text> {
+  var surface = List<Text>(), stay = List<Text>()
+  for id, decision in world.decisions(threshold) {
+    if decision == :surface { surface.push("{id + 1}") } else { stay.push("{id + 1}") }
+  }
+
+  if stay.is_empty() {
+    return ["{threshold}", "all surface", surface.join(" "), "-"]
+  }
+
+  if surface.is_empty() { return ["{threshold}", "all stay", "-", stay.join(" ")] }
+  ["{threshold}", "SPLIT", surface.join(" "), stay.join(" ")]
+}
+
+fn compare_sweep_with_model(request: Request) {
+  world = request.world
+  rows = List.filled_by(world.round_limit, at => model_row(world, at + 1))
+  splits = rows.count(row => row[1] == "SPLIT")
+  sent = all_messages(world.wishes.size, world.round_limit).size
   with_tool(() => {
-    output = run_command("sweep -r {world.round_limit} {words.join(" ")}").stdout
-    expect output.contains(", {world.lost.size} of ")
-    expect output.ends_with("\nchance of disagreement: {splits}/{world.round_limit}\n")
+    result = run_command("sweep {request.arguments()}")
+    expect result.exit_code == 0 and result.stderr == ""
+
+    sections = result.stdout.split_text("\n\n").list()
+    expect sections.size == 3
+    expect sections[0].starts_with("{world.wishes.size} gliders, {world.round_limit} round")
+    expect sections[0].ends_with(", {world.lost.size} of {sent} messages lost")
+    expect read_table(sections[1]) == rows
+    expect sections[2] == "chance of disagreement: {splits}/{world.round_limit}\n"
   })
+}
+
+test "a printed sweep matches the model" (recipe: Recipe) with scenarios {
+  compare_sweep_with_model(recipe.request())
+}
+
+test "it matches when the losses are ranges" (
+  fleet_size: FleetSize,
+  round_limit: DozenRounds,
+  seed: Int,
+) with scenarios {
+  compare_sweep_with_model(draw_request(fleet_size, round_limit, seed))
 }
 
 test "a mistaken mission is refused" with scenarios {

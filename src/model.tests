@@ -78,6 +78,7 @@ pub fn World.decisions(self, threshold: Int) -> List<Choice> {
 
 pub type FleetSize = Int where 2 <= it <= 5
 pub type FewRounds = Int where 1 <= it <= 7
+pub type DozenRounds = Int where 1 <= it <= 12
 pub type Tenths = Int where 0 <= it <= 10
 
 // What a test generates. A loss rate gives both nearly silent and nearly perfect networks.
@@ -102,6 +103,17 @@ pub fn Recipe.world(self) -> World {
 // A mission as a user would ask for it, and the world that they mean. The lost messages are worked
 // out as the outages are written, and never by reading them.
 pub data Request { world: World, outages: List<Text> }
+
+pub fn Request.arguments(self) -> Text {
+  words = @world.wishes.map(wish => "{wish.name}") + @outages.map(outage => "-l {outage}")
+  "-r {@world.round_limit} {words.join(" ")}"
+}
+
+// It names each lost message separately.
+pub fn Recipe.request(self) -> Request {
+  world = @world()
+  Request { world, outages: world.outages() }
+}
 
 // One of FROM, TO and ROUNDS, and the numbers that it stands for.
 data Part { text: Text, first: Int, last: Int }

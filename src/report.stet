@@ -3,6 +3,7 @@ import unicode
 import ./dive { Dive }
 import ./glider { Choice, Threshold }
 import ./mission { Mission }
+import ./rows { are_consecutive, merge_into_rows }
 import ./sweep { Outcome, is_sweep, split_count, splits_are_counted }
 
 // Whether the last line of `report` gives the thresholds that split the fleet, out of all of them.
@@ -73,21 +74,33 @@ fn lost_messages(mission: Mission, round: Int) -> List<(Int, Int)> {
   lost
 }
 
-// Neighboring thresholds that end the same way share a row.
 fn outcome_table(outcomes: [Outcome]) -> Text {
-  var rows: List<List<Text>> = [["threshold", "outcome", "surface", "stay"]]
-  for alike in outcomes.chunks_by(outcome => outcome.decisions) {
-    first = alike[0]
-    last = alike[alike.size - 1]
-    rows.push([
-      if alike.size == 1 { "{first.threshold}" } else { "{first.threshold}-{last.threshold}" },
-      if first.is_split() { "SPLIT" } else { "all {first.decisions[0].name}" },
-      gliders_that_chose(:surface, first.decisions),
-      gliders_that_chose(:stay, first.decisions),
+  proved require are_consecutive(outcomes)
+
+  var lines: List<List<Text>> = [["threshold", "outcome", "surface", "stay"]]
+  for row in merge_into_rows(outcomes) {
+    lines.push([
+      if row.first == row.last { "{row.first}" } else { "{row.first}-{row.last}" },
+      verdict(row.decisions),
+      gliders_that_chose(:surface, row.decisions),
+      gliders_that_chose(:stay, row.decisions),
     ])
   }
 
-  unicode.format_table(rows, [])
+  unicode.format_table(lines, [])
+}
+
+fn verdict(decisions: [Choice]) -> Text {
+  require not decisions.is_empty()
+
+  claim (result == "all surface") == every decision in decisions { decision == :surface }
+  claim (result == "all stay") == every decision in decisions { decision == :stay }
+  claim (result == "SPLIT") == any a in decisions {
+    any b in decisions { a != b }
+  }
+
+  if not decisions.has(:stay) { return "all surface" }
+  if decisions.has(:surface) { "SPLIT" } else { "all stay" }
 }
 
 fn gliders_that_chose(choice: Choice, decisions: [Choice]) -> Text {
