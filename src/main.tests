@@ -105,7 +105,7 @@ test "a printed sweep matches the model" (recipe: Recipe) with scenarios {
   compare_sweep_with_model(recipe.request())
 }
 
-test "it matches when the losses are ranges" (
+test "a sweep matches it when the losses are ranges" (
   fleet_size: FleetSize,
   round_limit: DozenRounds,
   seed: Int,
@@ -148,6 +148,72 @@ test "a dive shows each round's levels and losses" with scenarios {
   with_tool(() => {
     expect run_command("dive -r 4 -t 3 -l all:3:3- surface surface surface") == printed(expected)
   })
+}
+
+test "a dive of ten rounds keeps its columns in line" with scenarios {
+  expected = """
+    glider 1 holds threshold 10, out of 1-10
+
+    round  1  levels  1  1  lost -
+    round  2  levels  2  2  lost -
+    round  3  levels  3  3  lost -
+    round  4  levels  4  4  lost -
+    round  5  levels  5  5  lost -
+    round  6  levels  6  6  lost -
+    round  7  levels  7  7  lost -
+    round  8  levels  8  8  lost -
+    round  9  levels  9  9  lost -
+    round 10  levels 10  9  lost 1:2
+
+    threshold  outcome  surface  stay
+    10         SPLIT    1        2
+    """
+  with_tool(() => {
+    expect run_command("dive -r 10 -t 10 -l 1:2:10 surface surface") == printed(expected)
+  })
+}
+
+fn compare_dive_with_model(request: Request, threshold: Int) {
+  world = request.world
+  levels = world.levels()
+  width = if world.round_limit < 10 { 1 } else { 2 }
+  var rounds = List<Text>()
+  for round in 1..=world.round_limit {
+    columns = levels[round].map(level => "{level}".pad_start(width)).join(" ")
+    links = world.lost
+      .filter(lost => lost.2 == round)
+      .sorted()
+      .map(((sender, receiver, _)) => "{sender + 1}:{receiver + 1}")
+    number = "{round}".pad_start(width)
+    losses: Text = if links.is_empty() { "-" } else { links.join(" ") }
+    rounds.push("round {number}  levels {columns}  lost {losses}")
+  }
+
+  with_tool(() => {
+    result = run_command("dive -t {threshold} {request.arguments()}")
+    expect result.exit_code == 0 and result.stderr == ""
+
+    sections = result.stdout.split_text("\n\n").list()
+    expect sections.size == 3
+    expect sections[0] == "glider 1 holds threshold {threshold}, out of 1-{world.round_limit}"
+    expect sections[1] == rounds.join("\n")
+    expect read_table(sections[2]) == [model_row(world, threshold)]
+  })
+}
+
+test "a printed dive matches the model in every round" (recipe: Recipe) with scenarios {
+  compare_dive_with_model(recipe.request(), 1 + recipe.seed.floor_mod(recipe.round_limit))
+}
+
+test "a longer dive matches it, when the losses are ranges" (
+  fleet_size: FleetSize,
+  round_limit: DozenRounds,
+  seed: Int,
+) with scenarios {
+  compare_dive_with_model(
+    draw_request(fleet_size, round_limit, seed),
+    1 + seed.floor_mod(round_limit),
+  )
 }
 
 test "a chosen threshold has to be one that could be drawn" with scenarios {

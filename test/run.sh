@@ -24,3 +24,14 @@ fleet=$(yes surface | head -n 5)
 "$PROGRAM" sweep --rounds 1000 --lose all:5:401- --lose 5:all:401- $fleet | diff - out
 expect_line '5 gliders, 1,000 rounds, 4,800 of 20,000 messages lost'
 expect_line '1-400  *all surface .*'
+
+# A long dive is written in several batches, and still has every round once, in order.
+"$PROGRAM" dive --rounds 2000 --threshold 1500 --lose all:all:1501- surface surface > out
+{
+  printf 'glider 1 holds threshold 1500, out of 1-2000\n\n'
+  for round in $(seq 1500); do
+    printf 'round %4d  levels %4d %4d  lost -\n' "$round" "$round" "$round"
+  done
+  printf 'round %4d  levels 1500 1500  lost 1:2 2:1\n' $(seq 1501 2000)
+  printf '\nthreshold  outcome      surface  stay\n1500       all surface  1 2      -\n'
+} | diff - out
