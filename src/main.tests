@@ -216,6 +216,13 @@ test "a longer dive matches it, when the losses are ranges" (
   )
 }
 
+test "a dive prints the same to a terminal, where its rounds aren't batched" with scenarios {
+  command = "dive -r 4 -t 3 -l all:3:3- surface surface surface"
+  with_tool(() => {
+    expect run_command(command, has_terminal: true) == run_command(command)
+  })
+}
+
 test "a chosen threshold has to be one that could be drawn" with scenarios {
   with_tool(() => {
     expect run_command("dive -r 3 -t 3 stay stay").exit_code == 0
