@@ -24,3 +24,4 @@
 - `--threshold` has to be one that could be drawn. Only `--lose` may be repeated.
 - The fraction isn't reduced: it's the thresholds that split the fleet over all of them, as in `0/6`.
 - The exit code is 0 even if the fleet splits, 2 for bad input, and 3 if output couldn't be written.
+  That includes the help, and a reader that leaves early, as with `| head`.

@@ -59,7 +59,26 @@ Proved of the simulation, for any number of gliders and rounds, any wishes and a
 - If all are willing and nothing is lost, all surface, whatever the threshold.
 - Each glider's level is exactly what the delivered messages allow, as src/knowledge.stet defines it.
 
-Only tested: reading the command line and loss files, which messages a `FROM:TO:ROUNDS` names, the
-range of the random draw, and the printed report, including its fraction. The proofs are about runs
-that finish. Tests also compare the simulation with a separate model, on random missions, and on
-every loss pattern for 2 gliders with 5 rounds and for 3 gliders with 2.
+Proved of the commands, with the place where each proof stops:
+- **The chance.** A sweep that succeeds ends its output with the number of thresholds that split the
+  fleet, over the round limit. That number is never more than 1.
+- **The draw.** A dive uses the `--threshold` that was given. Without one, it takes a single random
+  number, which has one possible value for each threshold. That the system makes those values
+  equally likely is assumed. A script counts 1,500 real draws, which would only show a large bias.
+- **The table.** When thresholds are merged into rows, each is in exactly one row, with its own
+  decisions, and no row has a threshold that wasn't tried. The word for a row's outcome fits its
+  decisions. Writing the rows out, with their ranges and gliders' numbers, is only tested.
+- **The losses.** A well-formed `FROM:TO:ROUNDS` loses just the messages that it names. It's accepted
+  exactly if its gliders are in the fleet and it names a link between two of them. A mission has
+  every loss from `--lose` and from the lines that were read from the loss file, and no other.
+  Reading those lines, cutting off comments and refusing malformed losses are only tested. The proof
+  leaves out numbers with leading zeros.
+
+The proofs are about runs that finish. Overflow, and the few indexes and preconditions that aren't
+proved, are checked at run time.
+
+Also only tested: reading the command line and choosing the command, the printed count of lost
+messages, the text of a dive, and the exit codes, including that for output that can't be written.
+Tests compare the simulation and both printed reports with a separate model, on random missions whose
+losses take every form. They also compare the simulation with it on every loss pattern for 2 gliders
+with 5 rounds and for 3 gliders with 2.
