@@ -265,6 +265,17 @@ test "a loss file that's missing or mistaken is refused" with scenarios {
   })
 }
 
+fn refused_line_break(line_number: Int) -> CommandResult {
+  refused("losses, line {line_number}: a line has to end with LF or CR LF")
+}
+
+test "a comment doesn't hide the rest of a file whose lines end with CR" with scenarios {
+  with_tool(() => {
+    write_file("losses", "# from the modem's log\r1:2:3\r")
+    expect run_command("sweep -r 3 -f losses surface surface") == refused_line_break(1)
+  })
+}
+
 test "a second loss file is refused, and doesn't silently replace the first" with scenarios {
   with_tool(() => {
     write_file("losses", "1:2:1")
