@@ -276,6 +276,49 @@ test "a comment doesn't hide the rest of a file whose lines end with CR" with sc
   })
 }
 
+// These are all the ways that Unicode has to end a line.
+table Ending          | text: Str {
+  lf                  | "\n"
+  cr_lf               | "\r\n"
+  cr                  | "\r"
+  vertical_tab        | "\u{b}"
+  form_feed           | "\u{c}"
+  next_line           | "\u{85}"
+  line_separator      | "\u{2028}"
+  paragraph_separator | "\u{2029}"
+}
+
+type Content = loss | comment | loss_and_comment
+type FileLines = List<(Content, Ending)> where it.size <= 6
+
+// Each line names a round of its own, so a loss that's skipped or invented changes the report.
+test "a file loses just what its lines show, or is refused" (lines: FileLines) with scenarios {
+  plan = "sweep -r 7 surface surface"
+  var file = "", options = "-l 2:1:7"
+  for at, (content, ending) in lines {
+    outage = "1:2:{at + 1}"
+    file.add(match content {
+      :loss => outage
+      :comment => "# not {outage}, says Åsa…"
+      :loss_and_comment => "{outage}\t#2:1:{at + 1} # is only a guess"
+    })
+
+    file.add(ending.text)
+    if content != :comment { options.add(" -l {outage}") }
+  }
+
+  file.add("2:1:7")
+  with_tool(() => {
+    write_file("losses", file)
+    result = run_command("{plan} -f losses")
+    if lines.find_where(((_, ending)) => ending is not :lf | :cr_lf) is some(at) {
+      expect result == refused_line_break(at + 1)
+    } else {
+      expect result.exit_code == 0 and result == run_command("{plan} {options}")
+    }
+  })
+}
+
 test "a second loss file is refused, and doesn't silently replace the first" with scenarios {
   with_tool(() => {
     write_file("losses", "1:2:1")
