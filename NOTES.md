@@ -21,6 +21,8 @@
 - A loss that names a glider outside the fleet, or only a glider's link to itself, is refused.
 - A loss in rounds after the deadline is allowed, and changes nothing.
 - Losses may overlap, and a message is counted as lost only once.
+- A loss file's lines end with LF or CR LF. Any other line break inside a line is refused, even in
+  a comment, where it could hide a loss.
 - `--threshold` has to be one that could be drawn. Only `--lose` may be repeated.
 - The fraction isn't reduced: it's the thresholds that split the fleet over all of them, as in `0/6`.
 - The exit code is 0 even if the fleet splits, 2 for bad input, and 3 if output couldn't be written.

@@ -78,9 +78,7 @@ fn read_mission(plan: Plan) -> Mission {
       }
 
       text = without_comment(line)
-      if not text.is_empty() {
-        losses.add(read_outage(text, plan, "{file.text()}, line {at + 1}"))
-      }
+      if not text.is_empty() { losses.add(read_outage(text, plan, place_in(file, at))) }
     }
   }
 
@@ -119,8 +117,20 @@ fn read_lines(file: cli.FileOrDash) -> List<Text> {
     fail BadInput { message: "{e}" }
   }
 
+  // Any other ending would leave two lines as one, and a comment on the first would hide the
+  // second.
+  if lines.find_where(line => line.trim().char_list().any(is_line_break)) is some(at) {
+    fail BadInput { message: "{place_in(file, at)}: a line has to end with LF or CR LF" }
+  }
+
   lines
 }
+
+fn is_line_break(char: Char) -> Bool {
+  char is '\n' | '\r' | '\u{b}' | '\u{c}' | '\u{85}' | '\u{2028}' | '\u{2029}'
+}
+
+fn place_in(file: cli.FileOrDash, at: Size) -> Text { "{file.text()}, line {at + 1}" }
 
 // All output goes through `write_stdout`, which fails if the reader has gone. The other ways to
 // print would end the program there, with an exit code that isn't ours.

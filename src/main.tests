@@ -276,6 +276,14 @@ test "a comment doesn't hide the rest of a file whose lines end with CR" with sc
   })
 }
 
+test "a page break or a stray CR that hides nothing is allowed" with scenarios {
+  plan = "sweep -r 3 surface surface"
+  with_tool(() => {
+    write_file("losses", "1:2:1\r\r\n\u{c}\n2:1:3 # the last\r")
+    expect run_command("{plan} -f losses") == run_command("{plan} -l 1:2:1 -l 2:1:3")
+  })
+}
+
 // These are all the ways that Unicode has to end a line.
 table Ending          | text: Str {
   lf                  | "\n"
