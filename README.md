@@ -49,7 +49,8 @@ part is a number (`3`), a range (`2-5`), an open range (`4-`) or `all`. A loss i
 line, where `#` starts a comment. `-` is standard input.
 
 A sweep's time grows with the square of the rounds and the cube of the gliders. Three gliders and
-3,000 rounds take about a second.
+3,000 rounds take about a second, and 20,000 rounds take about 45. A loss file with many thousands of
+lines makes that a few times as long.
 
 ## What's proved, and what's tested
 Proved of the simulation, for any number of gliders and rounds, any wishes and any loss pattern:

@@ -1,5 +1,7 @@
 // Loss patterns, which say what the simulated network drops. They are written by users, so here
 // gliders and rounds are both numbered from 1.
+import ./outage_tree { OutageTree, any_covers }
+
 part notation
 
 // One glider's message to another, in one round.
@@ -12,8 +14,9 @@ pub data Span { first: Int, last: Int? }
 pub data Outage { senders: Span, receivers: Span, rounds: Span }
 
 // A recorded pattern has thousands of brief outages, and a sweep asks about each message once for
-// every threshold. So a brief outage is filed under each of its rounds.
-pub type Pattern { brief_by_round: Map<Int, List<Outage>>, lasting: List<Outage> }
+// every threshold. So a brief outage is filed under each of its rounds. A round of a large fleet
+// can still have thousands, and so can the lasting ones, so each group is a tree.
+pub type Pattern { brief_by_round: Map<Int, OutageTree>, lasting: OutageTree }
 
 // This only trades memory for speed. It doesn't change what's lost.
 const max_brief_rounds = 32
@@ -72,32 +75,52 @@ pub fn Outage.covers(self, sent: Transmission) -> Bool {
   @rounds.has(sent.round) and @senders.has(sent.sender) and @receivers.has(sent.receiver)
 }
 
-pub fn Pattern.new() -> Pattern {
-  claim every sent: Transmission { not result.loses(sent) }
+pub fn Pattern.new(outages: [Outage]) -> Pattern {
+  claim every sent: Transmission { result.loses(sent) == any_covers(outages, sent) }
 
-  Pattern { brief_by_round: Map(), lasting: [] }
+  var brief_by_round = Map<Int, List<Outage>>(), lasting = List<Outage>()
+  for at, outage in outages {
+    invariant every sent: Transmission {
+      is_filed(brief_by_round, lasting, sent) == any_covers(outages[..at], sent)
+    }
+
+    first = outage.rounds.first
+    if outage.rounds.last is some(last) and 1 <= first <= last and last - first < max_brief_rounds {
+      for round in first..=last {
+        invariant every sent: Transmission {
+          is_filed(brief_by_round, lasting, sent)
+            == (any_covers(outages[..at], sent) or (sent.round < round and outage.covers(sent)))
+        }
+
+        brief_by_round.get_or_insert(round, []).push(outage)
+      }
+    } else {
+      lasting.push(outage)
+    }
+  }
+
+  var trees = Map<Int, OutageTree>()
+  for round, brief in brief_by_round {
+    invariant every sent: Transmission {
+      (trees.get(sent.round) is some(tree) and tree.covers(sent))
+        == (not _rest.has(sent.round) and is_filed(brief_by_round, [], sent))
+    }
+
+    trees[round] = OutageTree(brief)
+  }
+
+  Pattern { brief_by_round: trees, lasting: OutageTree(lasting) }
 }
 
-pub fn Pattern.add(edit self, outage: Outage) {
-  claim every sent: Transmission {
-    @loses(sent) == ((old self).loses(sent) or outage.covers(sent))
-  }
-
-  first = outage.rounds.first
-  if outage.rounds.last is some(last) and 1 <= first <= last and last - first < max_brief_rounds {
-    for round in first..=last {
-      invariant every sent: Transmission {
-        @loses(sent) == ((old self).loses(sent) or (sent.round < round and outage.covers(sent)))
-      }
-
-      @brief_by_round.get_or_insert(round, []).push(outage)
-    }
-  } else {
-    @lasting.push(outage)
-  }
+spec fn is_filed(
+  brief_by_round: Map<Int, List<Outage>>,
+  lasting: [Outage],
+  sent: Transmission,
+) -> Bool {
+  any_covers(lasting, sent)
+    or (brief_by_round.get(sent.round) is some(brief) and any_covers(brief, sent))
 }
 
 pub fn Pattern.loses(self, sent: Transmission) -> Bool {
-  @lasting.any(outage => outage.covers(sent))
-    or (@brief_by_round.get(sent.round) is some(brief) and brief.any(outage => outage.covers(sent)))
+  @lasting.covers(sent) or (@brief_by_round.get(sent.round) is some(brief) and brief.covers(sent))
 }

@@ -23,11 +23,8 @@ test "an outage has to name a link of the fleet" {
 
 // Lists what's lost among three gliders in three rounds, as (sender, receiver, round).
 fn lost_by(outages: [Str]) -> List<(Int, Int, Int)> {
-  var pattern = Pattern(), lost = List<(Int, Int, Int)>()
-  for text in outages {
-    pattern.add(parse_outage(text) else panic("a malformed outage"))
-  }
-
+  pattern = Pattern(outages.map(text => parse_outage(text) else panic("a malformed outage")))
+  var lost = List<(Int, Int, Int)>()
   for sender in 1..=3 {
     for receiver in 1..=3 {
       for round in 1..=3 {
@@ -50,8 +47,7 @@ expect lost_by(["all:all:all"]).size == 18
 test "brief and lasting outages end where they say" {
   first = each(2, Int.max_value() - max_brief_rounds - 1)
   last = first + each(0, max_brief_rounds - 1, max_brief_rounds)
-  var pattern = Pattern()
-  pattern.add(read_outage("1:2:{first}-{last}", 2))
+  pattern = Pattern([read_outage("1:2:{first}-{last}", 2)])
   for round in first - 1..=last + 1 {
     expect pattern.loses(Transmission { sender: 1, receiver: 2, round }) == (first <= round <= last)
   }

@@ -6,6 +6,7 @@ import ./dive { Dive }
 import ./glider { Choice, Threshold }
 import ./loss { Transmission }
 import ./mission { Mission, RoundLimit }
+import ./outage_tree { any_covers }
 import ./report
 import ./sweep
 
@@ -60,29 +61,29 @@ fn read_mission(plan: Plan) -> Mission {
     }
   }
 
-  var losses = loss.Pattern()
+  var outages = List<loss.Outage>()
   for at, text in plan.lose {
     invariant every sent: Transmission {
-      losses.loses(sent) == options_lose(plan.lose[..at], plan, sent)
+      any_covers(outages, sent) == options_lose(plan.lose[..at], plan, sent)
     }
 
-    losses.add(read_outage(text, plan, "--lose {text}"))
+    outages.push(read_outage(text, plan, "--lose {text}"))
   }
 
   if plan.loss_file is some(file) {
     lines = read_lines(file)
     for at, line in lines {
       invariant every sent: Transmission {
-        losses.loses(sent)
+        any_covers(outages, sent)
           == (options_lose(plan.lose, plan, sent) or lines_lose(lines[..at], plan, sent))
       }
 
       text = without_comment(line)
-      if not text.is_empty() { losses.add(read_outage(text, plan, place_in(file, at))) }
+      if not text.is_empty() { outages.push(read_outage(text, plan, place_in(file, at))) }
     }
   }
 
-  Mission { wishes: plan.wishes, round_limit: plan.rounds, losses }
+  Mission { wishes: plan.wishes, round_limit: plan.rounds, losses: loss.Pattern(outages) }
 }
 
 spec fn options_lose(texts: [Text], plan: Plan, sent: Transmission) -> Bool {

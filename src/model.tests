@@ -6,8 +6,7 @@ import ./loss
 import ./mission { Mission }
 
 pub fn mission_of(wishes: [Choice], round_limit: Int, outages: Str = "") -> Mission {
-  var losses = loss.Pattern()
-  for text in outages.words() { losses.add(loss.read_outage(text, wishes.size)) }
+  losses = loss.Pattern(outages.words().map(text => loss.read_outage(text, wishes.size)))
   Mission { wishes, round_limit, losses }
 }
 

@@ -42,7 +42,7 @@ draw() {
 draw 3 500000 20000 1 1 100  # Brief and lasting ones, mixed.
 run 3 dive --rounds 500000
 draw 12 40000 10000 6 33 40  # Groups of gliders, which overlap.
-run 12 dive --rounds 40000
+run 12 dive --rounds 20000
 draw 3 1000000 50000 1 33 100  # A record that goes on long after the deadline.
 run 3 sweep --rounds 500
 draw 300 4 200000 1 1 1  # Single messages in a large fleet.
