@@ -52,12 +52,16 @@ fn read_mission(plan: Plan) -> Mission {
     any read_lines(opened) returned _ { identical(opened, file) }
   }
 
-  // A message is lost exactly if a --lose or a line of the loss file covers it.
+  // A message between two gliders is delivered unless a --lose or a line of the loss file covers
+  // it. The simulation's claims take `delivers` as given, so this is what ties them to the user's
+  // losses.
   claim if succeeds {
     every sent: Transmission {
-      result.losses.loses(sent)
-        == (options_lose(plan.lose, plan, sent)
-          or any read_lines(_) returned lines { lines_lose(lines, plan, sent) })
+      if is_between_gliders(sent, plan) {
+        result.delivers(sent.sender - 1, sent.receiver - 1, sent.round)
+          == not (options_lose(plan.lose, plan, sent)
+            or any read_lines(_) returned lines { lines_lose(lines, plan, sent) })
+      }
     }
   }
 
@@ -84,6 +88,12 @@ fn read_mission(plan: Plan) -> Mission {
   }
 
   Mission { wishes: plan.wishes, round_limit: plan.rounds, losses: loss.Pattern(outages) }
+}
+
+spec fn is_between_gliders(sent: Transmission, plan: Plan) -> Bool {
+  sent.sender != sent.receiver
+    and 1 <= sent.sender <= plan.wishes.size
+    and 1 <= sent.receiver <= plan.wishes.size
 }
 
 spec fn options_lose(texts: [Text], plan: Plan, sent: Transmission) -> Bool {
