@@ -186,7 +186,13 @@ fn run_dive(options: DivePlan) {
     }
   }
 
+  // The one dive is of the mission that was asked for.
   claim if succeeds { Dive.new.calls.size == 1 }
+  claim before Dive.new(played, _) {
+    any read_mission(given) returned mission {
+      identical(given, options.plan) and identical(played, mission)
+    }
+  }
 
   mission = read_mission(options.plan)
   print_dive(mission, options.threshold else (1 + Random.below(mission.round_limit)))
