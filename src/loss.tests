@@ -4,6 +4,16 @@ expect parse_span("2-2") == Span { first: 2, last: 2 }
 expect parse_span("4-") == Span { first: 4, last: none }
 expect parse_span("all") == Span { first: 1, last: none }
 
+// The proof of the notation leaves these out, and a log with fixed-width numbers is full of them.
+test "leading zeros change nothing" {
+  (first, last) = each((1, 8), (9, 10), (10, 100))
+  width = each(2, 4, 30)
+  expect parse_span(first.zero_pad(width)) == Span { first, last: first }
+  expect parse_span("{first.zero_pad(width)}-") == Span { first, last: none }
+  expect parse_span("{first.zero_pad(width)}-{last.zero_pad(width)}") == Span { first, last }
+  expect parse_span(0.zero_pad(width)) is none
+}
+
 test "a malformed span is refused" {
   text = each("", "-", "0", "0-2", "-3", "+3", "5-2", "1-2-3", "all-", " 1", "9223372036854775808")
   expect parse_span(text) is none
