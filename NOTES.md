@@ -7,6 +7,11 @@
   threshold is drawn evenly from 1 to the round limit.
 - Can a message be late? SPEC.md only speaks of loss, so here a message arrives intact in the round
   that it was sent in, or never.
+- Are sweeps of more than some 20,000 rounds needed? SPEC.md says that every threshold is tried, so
+  each gets a whole dive, and twice the rounds take four times as long. Levels don't depend on the
+  threshold, so one dive could give every answer, but the thresholds would no longer each be played.
+- Should a loss file have to end with a line break? It needn't now, since hand-written files often
+  don't. So one that's cut short can be read as another pattern, as `1:2:10-20` becomes `1:2:10-`.
 
 ## Rules that must always hold
 1. No two gliders' levels ever differ by more than one.

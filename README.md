@@ -49,8 +49,8 @@ part is a number (`3`), a range (`2-5`), an open range (`4-`) or `all`. A loss i
 line, where `#` starts a comment. `-` is standard input.
 
 A sweep's time grows with the square of the rounds and the cube of the gliders. Three gliders and
-3,000 rounds take about a second, and 20,000 rounds take about 45. A loss file with many thousands of
-lines makes that a few times as long.
+3,000 rounds take about a second, and 20,000 rounds take 40 seconds. A loss file with many thousands
+of lines can make that a few times as long.
 
 ## What's proved, and what's tested
 Proved of the simulation, for any number of gliders and rounds, any wishes and any loss pattern:
@@ -63,17 +63,18 @@ Proved of the simulation, for any number of gliders and rounds, any wishes and a
 Proved of the commands, with the place where each proof stops:
 - **The chance.** A sweep that succeeds ends its output with the number of thresholds that split the
   fleet, over the round limit. That number is never more than 1.
-- **The draw.** A dive uses the `--threshold` that was given. Without one, it takes a single random
-  number, which has one possible value for each threshold. That the system makes those values
-  equally likely is assumed. A script counts 1,500 real draws, which would only show a large bias.
+- **The dive.** It starts from the wishes, rounds, losses and `--threshold` that were given. Without
+  a threshold, it takes a single random number, which has one possible value for each threshold.
+  That the system makes those values equally likely is assumed. A script counts 1,500 real draws,
+  which would only show a large bias.
 - **The table.** When thresholds are merged into rows, each is in exactly one row, with its own
   decisions, and no row has a threshold that wasn't tried. The word for a row's outcome fits its
   decisions. Writing the rows out, with their ranges and gliders' numbers, is only tested.
 - **The losses.** A well-formed `FROM:TO:ROUNDS` loses just the messages that it names. It's accepted
-  exactly if its gliders are in the fleet and it names a link between two of them. A mission has
-  every loss from `--lose` and from the lines that were read from the loss file, and no other.
-  Reading those lines, cutting off comments and refusing malformed losses are only tested. The proof
-  leaves out numbers with leading zeros.
+  exactly if its gliders are in the fleet and it names a link between two of them. The network
+  delivers a message unless a `--lose`, or a line that was read from the loss file, names it.
+  Reading those lines, cutting off comments, numbers with leading zeros and refusing malformed
+  losses are only tested.
 
 The proofs are about runs that finish. Overflow, and the few indexes and preconditions that aren't
 proved, are checked at run time.
@@ -82,4 +83,4 @@ Also only tested: reading the command line and choosing the command, the printed
 messages, the text of a dive, and the exit codes, including that for output that can't be written.
 Tests compare the simulation and both printed reports with a separate model, on random missions whose
 losses take every form. They also compare the simulation with it on every loss pattern for 2 gliders
-with 5 rounds and for 3 gliders with 2.
+with 5 rounds and for 3 gliders with 2. A script checks that long loss files stay fast.
