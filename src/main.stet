@@ -13,12 +13,12 @@ import ./sweep
 // Simulates underwater gliders that try to surface together, over links that may lose anything.
 // Give one wish for each glider. They're numbered from 1, and glider 1 draws the threshold.
 type Command =
-  | sweep(Plan)     // try every threshold, and print the exact chance of disagreement
-  | dive(DivePlan)  // follow one dive, round by round
+  | sweep(MissionOptions)  // try every threshold, and print the exact chance of disagreement
+  | dive(DiveOptions)      // follow one dive, round by round
 
 type Wishes = List<Choice> where it.size >= 2, "needs a wish for each of two or more gliders"
 
-data Plan {
+data MissionOptions {
   wishes: Wishes,      // surface or stay, for each glider in order
   rounds: RoundLimit,  // how many rounds of messages there are before the deadline
   lose: List<Text>,    // lose these messages. Each part is like 3, 2-5, 4- or all
@@ -26,15 +26,15 @@ data Plan {
   loss_file: cli.FileOrDash?,
 }
 
-data DivePlan {
-  plan: Plan,
+data DiveOptions {
+  mission: MissionOptions,
   threshold: Threshold?,  // use this threshold, and don't draw one at random
-} where threshold is not some(chosen) or chosen <= plan.rounds, "--threshold is above --rounds"
+} where threshold is not some(chosen) or chosen <= mission.rounds, "--threshold is above --rounds"
 
 Command is cli.Cli
-DivePlan is cli.Cli { threshold as "-t --threshold N" }
+DiveOptions is cli.Cli { threshold as "-t --threshold N" }
 
-Plan is cli.Cli {
+MissionOptions is cli.Cli {
   wishes as "WISH",
   rounds as "-r --rounds N",
   lose as "-l --lose FROM:TO:ROUNDS",
@@ -43,12 +43,12 @@ Plan is cli.Cli {
 
 type BadInput { message: Text }
 
-fn read_mission(plan: Plan) -> Mission {
+fn read_mission(options: MissionOptions) -> Mission {
   claim if succeeds {
-    result.wishes == plan.wishes and result.round_limit == plan.rounds
+    result.wishes == options.wishes and result.round_limit == options.rounds
   }
 
-  claim if succeeds and plan.loss_file is some(file) {
+  claim if succeeds and options.loss_file is some(file) {
     any read_lines(opened) returned _ { identical(opened, file) }
   }
 
@@ -57,67 +57,67 @@ fn read_mission(plan: Plan) -> Mission {
   // losses.
   claim if succeeds {
     every sent: Transmission {
-      if is_between_gliders(sent, plan) {
+      if is_between_gliders(sent, options) {
         result.delivers(sent.sender - 1, sent.receiver - 1, sent.round)
-          == not (options_lose(plan.lose, plan, sent)
-            or any read_lines(_) returned lines { lines_lose(lines, plan, sent) })
+          == not (options_lose(options.lose, options, sent)
+            or any read_lines(_) returned lines { lines_lose(lines, options, sent) })
       }
     }
   }
 
   var outages = List<loss.Outage>()
-  for at, text in plan.lose {
+  for at, text in options.lose {
     invariant every sent: Transmission {
-      any_covers(outages, sent) == options_lose(plan.lose[..at], plan, sent)
+      any_covers(outages, sent) == options_lose(options.lose[..at], options, sent)
     }
 
-    outages.push(read_outage(text, plan, "--lose {text}"))
+    outages.push(read_outage(text, options, "--lose {text}"))
   }
 
-  if plan.loss_file is some(file) {
+  if options.loss_file is some(file) {
     lines = read_lines(file)
     for at, line in lines {
       invariant every sent: Transmission {
         any_covers(outages, sent)
-          == (options_lose(plan.lose, plan, sent) or lines_lose(lines[..at], plan, sent))
+          == (options_lose(options.lose, options, sent) or lines_lose(lines[..at], options, sent))
       }
 
       text = without_comment(line)
-      if not text.is_empty() { outages.push(read_outage(text, plan, place_in(file, at))) }
+      if not text.is_empty() { outages.push(read_outage(text, options, place_in(file, at))) }
     }
   }
 
-  Mission { wishes: plan.wishes, round_limit: plan.rounds, losses: loss.Pattern(outages) }
+  Mission { wishes: options.wishes, round_limit: options.rounds, losses: loss.Pattern(outages) }
 }
 
-spec fn is_between_gliders(sent: Transmission, plan: Plan) -> Bool {
+spec fn is_between_gliders(sent: Transmission, options: MissionOptions) -> Bool {
   sent.sender != sent.receiver
-    and 1 <= sent.sender <= plan.wishes.size
-    and 1 <= sent.receiver <= plan.wishes.size
+    and 1 <= sent.sender <= options.wishes.size
+    and 1 <= sent.receiver <= options.wishes.size
 }
 
-spec fn options_lose(texts: [Text], plan: Plan, sent: Transmission) -> Bool {
-  any text in texts { text_loses(text, plan, sent) }
+spec fn options_lose(texts: [Text], options: MissionOptions, sent: Transmission) -> Bool {
+  any text in texts { text_loses(text, options, sent) }
 }
 
-spec fn lines_lose(lines: [Text], plan: Plan, sent: Transmission) -> Bool {
+spec fn lines_lose(lines: [Text], options: MissionOptions, sent: Transmission) -> Bool {
   any line in lines {
-    not without_comment(line).is_empty() and text_loses(without_comment(line), plan, sent)
+    not without_comment(line).is_empty() and text_loses(without_comment(line), options, sent)
   }
 }
 
-spec fn text_loses(text: Str, plan: Plan, sent: Transmission) -> Bool {
-  loss.read_outage(text, plan.wishes.size) returns outage and outage.covers(sent)
+spec fn text_loses(text: Str, options: MissionOptions, sent: Transmission) -> Bool {
+  loss.read_outage(text, options.wishes.size) returns outage and outage.covers(sent)
 }
 
 fn without_comment(line: Str) -> Str { line.cut('#').0.trim() }
 
-fn read_outage(text: Str, plan: Plan, place: Str) -> loss.Outage {
+fn read_outage(text: Str, options: MissionOptions, place: Str) -> loss.Outage {
   claim if succeeds {
-    every sent: Transmission { result.covers(sent) == text_loses(text, plan, sent) }
+    every sent: Transmission { result.covers(sent) == text_loses(text, options, sent) }
   }
 
-  loss.read_outage(text, plan.wishes.size) catch mistake {
+  loss.read_outage(text, options.wishes.size) catch mistake {
     fail BadInput { message: "{place}: {mistake.message}" }
   }
 }
@@ -152,27 +152,28 @@ fn run() {
   }
 
   match command {
-    :sweep(plan) => run_sweep(plan)
+    :sweep(options) => run_sweep(options)
     :dive(options) => run_dive(options)
   }
 }
 
-fn run_sweep(plan: Plan) {
-  // The chance that's printed is the exact one for this plan, and at most one in the round limit.
+fn run_sweep(options: MissionOptions) {
+  // The chance that's printed is the exact one for this mission, and at most one in the round
+  // limit.
   claim if succeeds {
     any read_mission(given) returned mission {
-      identical(given, plan)
+      identical(given, options)
         and io.printed() is some(output)
         and report.gives_exact_chance(output, mission)
         and sweep.split_count(mission) <= 1
     }
   }
 
-  mission = read_mission(plan)
+  mission = read_mission(options)
   io.write_stdout(report.describe_sweep(mission, sweep.try_every_threshold(mission)))
 }
 
-fn run_dive(options: DivePlan) {
+fn run_dive(options: DiveOptions) {
   // Unless it's chosen, the threshold comes from a single draw, which has one result for each
   // threshold. Those results are equally likely, so the thresholds are too.
   claim before Dive.new(_, played) {
@@ -181,7 +182,7 @@ fn run_dive(options: DivePlan) {
     } else {
       Random.below.calls.size == 1
         and any Random.below(limit) returned drawn {
-          limit == options.plan.rounds and played == drawn + 1
+          limit == options.mission.rounds and played == drawn + 1
         }
     }
   }
@@ -190,11 +191,11 @@ fn run_dive(options: DivePlan) {
   claim if succeeds { Dive.new.calls.size == 1 }
   claim before Dive.new(played, _) {
     any read_mission(given) returned mission {
-      identical(given, options.plan) and identical(played, mission)
+      identical(given, options.mission) and identical(played, mission)
     }
   }
 
-  mission = read_mission(options.plan)
+  mission = read_mission(options.mission)
   print_dive(mission, options.threshold else (1 + Random.below(mission.round_limit)))
 }
 

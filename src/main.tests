@@ -243,14 +243,14 @@ test "the leader draws each threshold from 1 to the round limit, and no other" w
 
 test "outages can come from a file or standard input, and add to those of --lose" with scenarios {
   outages = "# a ship passes\r\n1:2:2-3\r\n\n  all:3:4  # and then a wave"
-  plan = "sweep -r 4 surface surface surface -l 2:1:1"
+  command = "sweep -r 4 surface surface surface -l 2:1:1"
   with_tool(() => {
-    expected = run_command("{plan} -l 1:2:2-3 -l all:3:4")
+    expected = run_command("{command} -l 1:2:2-3 -l all:3:4")
     expect expected.stdout.contains(" 5 of 24 messages lost")
 
     write_file("losses", outages)
-    expect run_command("{plan} --loss-file losses") == expected
-    expect run_command("{plan} --loss-file -", input: outages) == expected
+    expect run_command("{command} --loss-file losses") == expected
+    expect run_command("{command} --loss-file -", input: outages) == expected
   })
 }
 
@@ -277,10 +277,10 @@ test "a comment doesn't hide the rest of a file whose lines end with CR" with sc
 }
 
 test "a page break or a stray CR that hides nothing is allowed" with scenarios {
-  plan = "sweep -r 3 surface surface"
+  command = "sweep -r 3 surface surface"
   with_tool(() => {
     write_file("losses", "1:2:1\r\r\n\u{c}\n2:1:3 # the last\r")
-    expect run_command("{plan} -f losses") == run_command("{plan} -l 1:2:1 -l 2:1:3")
+    expect run_command("{command} -f losses") == run_command("{command} -l 1:2:1 -l 2:1:3")
   })
 }
 
@@ -301,7 +301,7 @@ type FileLines = List<(Content, Ending)> where it.size <= 6
 
 // Each line names a round of its own, so a loss that's skipped or invented changes the report.
 test "a file loses just what its lines show, or is refused" (lines: FileLines) with scenarios {
-  plan = "sweep -r 7 surface surface"
+  command = "sweep -r 7 surface surface"
   var file = "", options = "-l 2:1:7"
   for at, (content, ending) in lines {
     outage = "1:2:{at + 1}"
@@ -318,11 +318,11 @@ test "a file loses just what its lines show, or is refused" (lines: FileLines) w
   file.add("2:1:7")
   with_tool(() => {
     write_file("losses", file)
-    result = run_command("{plan} -f losses")
+    result = run_command("{command} -f losses")
     if lines.find_where(((_, ending)) => ending is not :lf | :cr_lf) is some(at) {
       expect result == refused_line_break(at + 1)
     } else {
-      expect result.exit_code == 0 and result == run_command("{plan} {options}")
+      expect result.exit_code == 0 and result == run_command("{command} {options}")
     }
   })
 }
