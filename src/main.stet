@@ -19,17 +19,21 @@ type Command =
 type Wishes = List<Choice> where it.size >= 2, "needs a wish for each of two or more gliders"
 
 data MissionOptions {
-  wishes: Wishes,      // surface or stay, for each glider in order
-  rounds: RoundLimit,  // how many rounds of messages there are before the deadline
-  lose: List<Text>,    // lose these messages. Each part is like 3, 2-5, 4- or all
+  wishes: Wishes,       // surface or stay, for each glider in order
+  rounds: RoundLimit,   // how many rounds of messages there are before the deadline
+  ceiling: Threshold?,  // draw the threshold from 1 to N, and not from 1 to --rounds
+  lose: List<Text>,     // lose these messages. Each part is like 3, 2-5, 4- or all
   // lose these too: one FROM:TO:ROUNDS on each line, and # starts a comment
   loss_file: cli.FileOrDash?,
-}
+} where (ceiling else rounds) <= rounds, "--ceiling is above --rounds"
 
 data DiveOptions {
   mission: MissionOptions,
   threshold: Threshold?,  // use this threshold, and don't draw one at random
-} where threshold is not some(chosen) or chosen <= mission.rounds, "--threshold is above --rounds"
+}
+  where threshold is not some(chosen) or mission.ceiling is not some(ceiling) or chosen <= ceiling,
+    "--threshold is above --ceiling",
+    threshold is not some(chosen) or chosen <= mission.rounds, "--threshold is above --rounds"
 
 Command is cli.Cli
 DiveOptions is cli.Cli { threshold as "-t --threshold N" }
@@ -37,6 +41,7 @@ DiveOptions is cli.Cli { threshold as "-t --threshold N" }
 MissionOptions is cli.Cli {
   wishes as "WISH",
   rounds as "-r --rounds N",
+  ceiling as "--ceiling N",
   lose as "-l --lose FROM:TO:ROUNDS",
   loss_file as "-f --loss-file FILE"
 }
@@ -45,7 +50,9 @@ type BadInput { message: Text }
 
 fn read_mission(options: MissionOptions) -> Mission {
   claim if succeeds {
-    result.wishes == options.wishes and result.round_limit == options.rounds
+    result.wishes == options.wishes
+      and result.round_limit == options.rounds
+      and result.ceiling == (options.ceiling else options.rounds)
   }
 
   claim if succeeds and options.loss_file is some(file) {
@@ -87,7 +94,12 @@ fn read_mission(options: MissionOptions) -> Mission {
     }
   }
 
-  Mission { wishes: options.wishes, round_limit: options.rounds, losses: loss.Pattern(outages) }
+  Mission {
+    wishes: options.wishes,
+    round_limit: options.rounds,
+    ceiling: options.ceiling else options.rounds,
+    losses: loss.Pattern(outages),
+  }
 }
 
 spec fn is_between_gliders(sent: Transmission, options: MissionOptions) -> Bool {
@@ -158,8 +170,7 @@ fn run() {
 }
 
 fn run_sweep(options: MissionOptions) {
-  // The chance that's printed is the exact one for this mission, and at most one in the round
-  // limit.
+  // The chance that's printed is the exact one for this mission, and at most one in the ceiling.
   claim if succeeds {
     any read_mission(given) returned mission {
       identical(given, options)
@@ -182,7 +193,7 @@ fn run_dive(options: DiveOptions) {
     } else {
       Random.below.calls.size == 1
         and any Random.below(limit) returned drawn {
-          limit == options.mission.rounds and played == drawn + 1
+          limit == (options.mission.ceiling else options.mission.rounds) and played == drawn + 1
         }
     }
   }
@@ -196,7 +207,7 @@ fn run_dive(options: DiveOptions) {
   }
 
   mission = read_mission(options.mission)
-  print_dive(mission, options.threshold else (1 + Random.below(mission.round_limit)))
+  print_dive(mission, options.threshold else (1 + Random.below(mission.ceiling)))
 }
 
 // A write for each round would slow a long dive, so they're batched unless someone is watching.

@@ -85,7 +85,7 @@ fn model_row(world: World, threshold: Int) -> List<Text> {
 
 fn compare_sweep_with_model(request: Request) {
   world = request.world
-  rows = List.filled_by(world.round_limit, at => model_row(world, at + 1))
+  rows = List.filled_by(world.ceiling(), at => model_row(world, at + 1))
   splits = rows.count(row => row[1] == "SPLIT")
   sent = all_messages(world.wishes.size, world.round_limit).size
   with_tool(() => {
@@ -97,7 +97,7 @@ fn compare_sweep_with_model(request: Request) {
     expect sections[0].starts_with("{world.wishes.size} gliders, {world.round_limit} round")
     expect sections[0].ends_with(", {world.lost.size} of {sent} messages lost")
     expect read_table(sections[1]) == rows
-    expect sections[2] == "chance of disagreement: {splits}/{world.round_limit}\n"
+    expect sections[2] == "chance of disagreement: {splits}/{world.ceiling()}\n"
   })
 }
 
@@ -195,14 +195,15 @@ fn compare_dive_with_model(request: Request, threshold: Int) {
 
     sections = result.stdout.split_text("\n\n").list()
     expect sections.size == 3
-    expect sections[0] == "glider 1 holds threshold {threshold}, out of 1-{world.round_limit}"
+    expect sections[0] == "glider 1 holds threshold {threshold}, out of 1-{world.ceiling()}"
     expect sections[1] == rounds.join("\n")
     expect read_table(sections[2]) == [model_row(world, threshold)]
   })
 }
 
 test "a printed dive matches the model in every round" (recipe: Recipe) with scenarios {
-  compare_dive_with_model(recipe.request(), 1 + recipe.seed.floor_mod(recipe.round_limit))
+  request = recipe.request()
+  compare_dive_with_model(request, 1 + recipe.seed.floor_mod(request.world.ceiling()))
 }
 
 test "a longer dive matches it, when the losses are ranges" (
@@ -210,10 +211,8 @@ test "a longer dive matches it, when the losses are ranges" (
   round_limit: DozenRounds,
   seed: Int,
 ) with scenarios {
-  compare_dive_with_model(
-    draw_request(fleet_size, round_limit, seed),
-    1 + seed.floor_mod(round_limit),
-  )
+  request = draw_request(fleet_size, round_limit, seed)
+  compare_dive_with_model(request, 1 + seed.floor_mod(request.world.ceiling()))
 }
 
 test "a dive prints the same to a terminal, where its rounds aren't batched" with scenarios {
@@ -229,15 +228,53 @@ test "a chosen threshold has to be one that could be drawn" with scenarios {
     expect run_command("dive -r 3 -t 0 stay stay").exit_code == 2
     expect run_command("dive -r 3 -t 4 stay stay")
       == refused("--threshold is above --rounds (see --help)")
+
+    expect run_command("dive -r 3 --ceiling 2 -t 2 stay stay").exit_code == 0
+    for threshold in [3, 4] {
+      expect run_command("dive -r 3 --ceiling 2 -t {threshold} stay stay")
+        == refused("--threshold is above --ceiling (see --help)")
+    }
   })
 }
 
-test "the leader draws each threshold from 1 to the round limit, and no other" with scenarios {
+test "a ceiling has to be from 1 to the round limit, and given once" with scenarios {
+  command = each("sweep", "dive")
+  with_tool(() => {
+    expect run_command("{command} --rounds 6 --ceiling 6 surface surface").exit_code == 0
+    expect run_command("{command} --rounds 6 --ceiling 7 surface surface")
+      == refused("--ceiling is above --rounds (see --help)")
+    expect run_command("{command} --rounds 6 --ceiling 2 --ceiling 3 surface surface")
+      == refused("--ceiling was given twice (see --help)")
+    for ceiling in [0, -1] {
+      result = run_command("{command} --rounds 6 --ceiling {ceiling} surface surface")
+      expect result.exit_code == 2 and result.stdout == "" and result.stderr.contains("--ceiling")
+    }
+  })
+}
+
+test "a dive plays all its rounds, whatever the ceiling" with scenarios {
+  expected = """
+    glider 1 holds threshold 1, out of 1-1
+
+    round 1  levels 1 0  lost 1:2
+    round 2  levels 1 0  lost 1:2
+    round 3  levels 1 2  lost -
+
+    threshold  outcome      surface  stay
+    1          all surface  1 2      -
+    """
+  with_tool(() => {
+    expect run_command("dive --rounds 3 --ceiling 1 --lose 1:2:1-2 surface surface")
+      == printed(expected)
+  })
+}
+
+test "the leader draws each threshold from 1 to the ceiling, and no other" with scenarios {
+  command = each("dive -r 3 stay stay", "dive -r 5 --ceiling 3 stay stay")
   with_tool(() => {
     var drawn = Set<Text>()
-    for _ in 0..100 { drawn.add(run_command("dive -r 3 stay stay").stdout) }
-    expect drawn
-      == Set.of([1, 2, 3].map(chosen => run_command("dive -r 3 -t {chosen} stay stay").stdout))
+    for _ in 0..100 { drawn.add(run_command(command).stdout) }
+    expect drawn == Set.of([1, 2, 3].map(chosen => run_command("{command} -t {chosen}").stdout))
   })
 }
 

@@ -1,5 +1,5 @@
 // All that's fixed before the leader draws its threshold.
-import ./glider { Choice }
+import ./glider { Choice, Threshold }
 import ./loss { Pattern, Transmission }
 
 pub type RoundLimit = Int where it >= 1
@@ -7,8 +7,9 @@ pub type RoundLimit = Int where it >= 1
 pub data Mission {
   wishes: List<Choice>,  // One for each glider, by id.
   round_limit: RoundLimit,
+  ceiling: Threshold,  // The leader draws its threshold from 1 to this.
   losses: Pattern,
-} where wishes.size >= 2
+} where wishes.size >= 2 and ceiling <= round_limit
 
 // Whether the network delivers a message between the gliders with these ids. Rounds count from 1.
 pub fn Mission.delivers(self, sender: Size, receiver: Size, round: Int) -> Bool {

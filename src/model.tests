@@ -7,11 +7,18 @@ import ./mission { Mission }
 
 pub fn mission_of(wishes: [Choice], round_limit: Int, outages: Str = "") -> Mission {
   losses = loss.Pattern(outages.words().map(text => loss.read_outage(text, wishes.size)))
-  Mission { wishes, round_limit, losses }
+  Mission { wishes, round_limit, ceiling: round_limit, losses }
 }
 
 // `lost` holds (sender's id, receiver's id, round).
-pub data World { wishes: List<Choice>, round_limit: Int, lost: List<(Int, Int, Int)> }
+pub data World {
+  wishes: List<Choice>,
+  round_limit: Int,
+  lost: List<(Int, Int, Int)>,
+  chosen_ceiling: Int? = none,
+}
+
+pub fn World.ceiling(self) -> Int { @chosen_ceiling else @round_limit }
 
 pub fn all_messages(fleet_size: Int, round_limit: Int) -> List<(Int, Int, Int)> {
   var messages = List<(Int, Int, Int)>()
@@ -30,7 +37,9 @@ pub fn World.outages(self) -> List<Text> {
   @lost.map(((sender, receiver, round)) => "{sender + 1}:{receiver + 1}:{round}")
 }
 
-pub fn World.mission(self) -> Mission { mission_of(@wishes, @round_limit, @outages().join(" ")) }
+pub fn World.mission(self) -> Mission {
+  Mission { ..mission_of(@wishes, @round_limit, @outages().join(" ")), ceiling: @ceiling() }
+}
 
 // Whether what `origin` knew after round `start` can have reached `target` after round `end`.
 pub fn World.flows(self, origin: Int, start: Int, target: Int, end: Int) -> Bool {
@@ -96,7 +105,17 @@ pub fn Recipe.world(self) -> World {
   })
 
   lost = all_messages(@fleet_size, @round_limit).filter(_ => rng.below(10) < @loss_rate)
-  World { wishes, round_limit: @round_limit, lost }
+  World {
+    wishes,
+    round_limit: @round_limit,
+    lost,
+    chosen_ceiling: draw_ceiling(edit rng, @round_limit),
+  }
+}
+
+// Half of the missions leave the ceiling to its default.
+fn draw_ceiling(edit rng: random.Rng, round_limit: Int) -> Int? {
+  if rng.below(2) == 0 { none } else { 1 + rng.below(round_limit) }
 }
 
 // A mission as a user would ask for it, and the world that they mean. The lost messages are worked
@@ -104,7 +123,8 @@ pub fn Recipe.world(self) -> World {
 pub data Request { world: World, outages: List<Text> }
 
 pub fn Request.arguments(self) -> Text {
-  words = @world.wishes.map(wish => "{wish.name}") + @outages.map(outage => "-l {outage}")
+  var words = @world.wishes.map(wish => "{wish.name}") + @outages.map(outage => "-l {outage}")
+  if @world.chosen_ceiling is some(ceiling) { words.push("--ceiling {ceiling}") }
   "-r {@world.round_limit} {words.join(" ")}"
 }
 
@@ -153,5 +173,6 @@ pub fn draw_request(fleet_size: Int, round_limit: Int, seed: Int) -> Request {
     }
   }
 
-  Request { world: World { wishes, round_limit, lost: lost.keys() }, outages }
+  chosen_ceiling = draw_ceiling(edit rng, round_limit)
+  Request { world: World { wishes, round_limit, lost: lost.keys(), chosen_ceiling }, outages }
 }

@@ -12,7 +12,7 @@ pub spec fn gives_exact_chance(report: [u8], mission: Mission) -> Bool {
     "\nchance of disagreement: ".bytes
       + signed_decimal(split_count(mission))
       + ['/']
-      + signed_decimal(mission.round_limit)
+      + signed_decimal(mission.ceiling)
       + ['\n']
   )
 }
@@ -30,7 +30,7 @@ pub fn describe_sweep(mission: Mission, outcomes: [Outcome]) -> Text {
 
 // Plays one dive, and passes `write` each round as it happens, so a long one takes no more memory.
 pub fn narrate_dive<E>(mission: Mission, threshold: Threshold, write: fn(Str) fails E) {
-  write("glider 1 holds threshold {threshold}, out of 1-{mission.round_limit}\n\n")
+  write("glider 1 holds threshold {threshold}, out of 1-{mission.ceiling}\n\n")
 
   var dive = Dive(mission, threshold)
   while not dive.is_over() {

@@ -24,12 +24,12 @@ pub spec fn splits_fleet(mission: Mission, threshold: Int) -> Bool {
 
 // How many of the thresholds that could be drawn split the fleet.
 pub spec fn split_count(mission: Mission) -> Int {
-  range_list(1, mission.round_limit + 1).count(threshold => splits_fleet(mission, threshold))
+  range_list(1, mission.ceiling + 1).count(threshold => splits_fleet(mission, threshold))
 }
 
 // Whether these are the true outcomes of all the thresholds, in order.
 pub spec fn is_sweep(outcomes: [Outcome], mission: Mission) -> Bool {
-  outcomes.size == mission.round_limit and every at, outcome in outcomes {
+  outcomes.size == mission.ceiling and every at, outcome in outcomes {
     outcome.threshold == at + 1 and are_decisions(outcome.decisions, mission, at + 1)
   }
 }
@@ -54,7 +54,7 @@ pub fn try_every_threshold(mission: Mission) -> List<Outcome> {
   }
 
   var outcomes = List<Outcome>()
-  for tried in 0..mission.round_limit {
+  for tried in 0..mission.ceiling {
     outcome = try_threshold(mission, tried + 1)
     prove every earlier in outcomes { not (earlier.is_split() and outcome.is_split()) } by {
       all_surface_below_a_split(mission, earlier, outcome)

@@ -19,7 +19,7 @@ test "the network can make any one threshold the bad one" {
 
 test "every threshold's outcome matches the model" (recipe: Recipe) {
   world = recipe.world()
-  expected = List.filled_by(world.round_limit, at => {
+  expected = List.filled_by(world.ceiling(), at => {
     Outcome { threshold: at + 1, decisions: world.decisions(at + 1) }
   })
 
