@@ -13,7 +13,7 @@ import ./sweep
 // Simulates underwater gliders that try to surface together, over links that may lose anything.
 // Give one wish for each glider. They're numbered from 1, and glider 1 draws the threshold.
 type Command =
-  | sweep(MissionOptions)  // try every threshold, and print the exact chance of disagreement
+  | sweep(MissionOptions)  // try every threshold, and print the exact chances
   | dive(DiveOptions)      // follow one dive, round by round
 
 type Wishes = List<Choice> where it.size >= 2, "needs a wish for each of two or more gliders"
@@ -170,12 +170,13 @@ fn run() {
 }
 
 fn run_sweep(options: MissionOptions) {
-  // The chance that's printed is the exact one for this mission, and at most one in the ceiling.
+  // The chances that are printed are the exact ones for this mission, and that of disagreement is
+  // at most one in the ceiling.
   claim if succeeds {
     any read_mission(given) returned mission {
       identical(given, options)
         and io.printed() is some(output)
-        and report.gives_exact_chance(output, mission)
+        and report.gives_exact_chances(output, mission)
         and sweep.split_count(mission) <= 1
     }
   }

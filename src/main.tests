@@ -19,10 +19,28 @@ test "a sweep shows which threshold splits the fleet" with scenarios {
     4          SPLIT        1 2      3
     5-6        all stay     -        1 2 3
 
+    chance that all surface: 3/6
     chance of disagreement: 1/6
     """
   with_tool(() => {
     expect run_command("sweep --rounds 6 --lose all:3:4- surface surface surface")
+      == printed(expected)
+  })
+}
+
+test "a sweep tries just the thresholds up to the ceiling" with scenarios {
+  expected = """
+    3 gliders, 6 rounds, 6 of 36 messages lost
+
+    threshold  outcome      surface  stay
+    1-3        all surface  1 2 3    -
+    4          SPLIT        1 2      3
+
+    chance that all surface: 3/4
+    chance of disagreement: 1/4
+    """
+  with_tool(() => {
+    expect run_command("sweep --rounds 6 --ceiling 4 --lose all:3:4- surface surface surface")
       == printed(expected)
   })
 }
@@ -34,6 +52,7 @@ test "one unwilling glider keeps everyone down" with scenarios {
     threshold  outcome   surface  stay
     1          all stay  -        1 2
 
+    chance that all surface: 0/1
     chance of disagreement: 0/1
     """
   with_tool(() => {
@@ -86,6 +105,7 @@ fn model_row(world: World, threshold: Int) -> List<Text> {
 fn compare_sweep_with_model(request: Request) {
   world = request.world
   rows = List.filled_by(world.ceiling(), at => model_row(world, at + 1))
+  surfacings = rows.count(row => row[1] == "all surface")
   splits = rows.count(row => row[1] == "SPLIT")
   sent = all_messages(world.wishes.size, world.round_limit).size
   with_tool(() => {
@@ -97,7 +117,9 @@ fn compare_sweep_with_model(request: Request) {
     expect sections[0].starts_with("{world.wishes.size} gliders, {world.round_limit} round")
     expect sections[0].ends_with(", {world.lost.size} of {sent} messages lost")
     expect read_table(sections[1]) == rows
-    expect sections[2] == "chance of disagreement: {splits}/{world.ceiling()}\n"
+    expect sections[2]
+      == "chance that all surface: {surfacings}/{world.ceiling()}\n"
+        + "chance of disagreement: {splits}/{world.ceiling()}\n"
   })
 }
 

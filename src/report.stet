@@ -4,28 +4,35 @@ import ./dive { Dive }
 import ./glider { Choice, Threshold }
 import ./mission { Mission }
 import ./rows { are_consecutive, merge_into_rows }
-import ./sweep { Outcome, is_sweep, split_count, splits_are_counted }
+import ./sweep { Outcome, is_sweep, outcomes_are_counted, split_count, surface_count }
 
-// Whether the last line of `report` gives the thresholds that split the fleet, out of all of them.
-pub spec fn gives_exact_chance(report: [u8], mission: Mission) -> Bool {
+// Whether the last two lines of `report` give the thresholds with which all surface, and those that
+// split the fleet, each out of all of them.
+pub spec fn gives_exact_chances(report: [u8], mission: Mission) -> Bool {
   report.ends_with(
-    "\nchance of disagreement: ".bytes
-      + signed_decimal(split_count(mission))
-      + ['/']
-      + signed_decimal(mission.ceiling)
+    "\nchance that all surface: ".bytes
+      + fraction(surface_count(mission), mission.ceiling)
+      + "\nchance of disagreement: ".bytes
+      + fraction(split_count(mission), mission.ceiling)
       + ['\n']
   )
+}
+
+spec fn fraction(count: Int, total: Int) -> [u8] {
+  signed_decimal(count) + ['/'] + signed_decimal(total)
 }
 
 pub fn describe_sweep(mission: Mission, outcomes: [Outcome]) -> Text {
   proved require is_sweep(outcomes, mission)
 
-  claim gives_exact_chance(result, mission)
+  claim gives_exact_chances(result, mission)
 
-  proof splits_are_counted(outcomes, mission)
+  proof outcomes_are_counted(outcomes, mission)
+  surfacings = outcomes.count(outcome => outcome.all_surface())
   splits = outcomes.count(outcome => outcome.is_split())
-  chance = "chance of disagreement: {splits}/{outcomes.size}"
-  "{describe_mission(mission)}\n\n{outcome_table(outcomes)}\n{chance}\n"
+  success = "chance that all surface: {surfacings}/{outcomes.size}"
+  risk = "chance of disagreement: {splits}/{outcomes.size}"
+  "{describe_mission(mission)}\n\n{outcome_table(outcomes)}\n{success}\n{risk}\n"
 }
 
 // Plays one dive, and passes `write` each round as it happens, so a long one takes no more memory.

@@ -1,5 +1,5 @@
 // Runs a mission with every threshold that the leader could draw. They're equally likely, so the
-// fraction that split the fleet is the exact chance of disagreement.
+// fraction that end in some way is the exact chance of that ending.
 import ./dive { Dive, are_decisions, surfaces }
 import ./glider { Choice, Threshold }
 import ./knowledge { nobody_lags_by_two, perfect_links_raise_levels }
@@ -14,6 +14,18 @@ pub fn Outcome.is_split(self) -> Bool {
   }
 
   @decisions.has(:surface) and @decisions.has(:stay)
+}
+
+pub fn Outcome.all_surface(self) -> Bool { not @decisions.has(:stay) }
+
+// Whether, with this threshold, every glider surfaces.
+pub spec fn raises_fleet(mission: Mission, threshold: Int) -> Bool {
+  every id in 0..mission.wishes.size { surfaces(mission, threshold, id) }
+}
+
+// How many of the thresholds that could be drawn bring every glider to the surface.
+pub spec fn surface_count(mission: Mission) -> Int {
+  range_list(1, mission.ceiling + 1).count(threshold => raises_fleet(mission, threshold))
 }
 
 // Whether, with this threshold, one glider surfaces and another stays.
@@ -34,9 +46,10 @@ pub spec fn is_sweep(outcomes: [Outcome], mission: Mission) -> Bool {
   }
 }
 
-pub proof fn splits_are_counted(outcomes: [Outcome], mission: Mission) {
+pub proof fn outcomes_are_counted(outcomes: [Outcome], mission: Mission) {
   require is_sweep(outcomes, mission)
 
+  claim outcomes.count(outcome => outcome.all_surface()) == surface_count(mission)
   claim outcomes.count(outcome => outcome.is_split()) == split_count(mission)
 }
 

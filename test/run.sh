@@ -8,6 +8,7 @@ expect_line() {
 
 "$PROGRAM" sweep --rounds 1000 --lose 1:2:1000 surface surface surface > out
 expect_line '1000  *SPLIT  *1 3  *2'
+expect_line 'chance that all surface: 999/1000'
 expect_line 'chance of disagreement: 1/1000'
 
 fleet=$(yes surface | head -n 100)
