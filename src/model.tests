@@ -1,6 +1,7 @@
 // Missions for tests, and a slow model of the protocol. The model keeps no state for a glider and
 // passes no messages. It works from which chains of messages get through.
 import random
+import ./forecast { Setting }
 import ./glider { Choice }
 import ./loss
 import ./mission { Mission }
@@ -82,6 +83,21 @@ pub fn World.decisions(self, threshold: Int) -> List<Choice> {
   @levels()[@round_limit].map(level => {
     if level >= threshold and not @wishes.has(:stay) { Choice.surface } else { Choice.stay }
   })
+}
+
+// The settings that a plan chooses among, with the best first. The last is the one that it shows
+// for a record that none of them serves.
+pub fn settings_to_try(round_limit: Int, chosen_ceiling: Int?) -> List<Setting> {
+  var settings = List<Setting>()
+  if chosen_ceiling is some(ceiling) {
+    for deadline in ceiling..=round_limit {
+      settings.push(Setting { round_limit: deadline, ceiling })
+    }
+  } else {
+    for ceiling in reverse 1..=round_limit { settings.push(Setting { round_limit, ceiling }) }
+  }
+
+  settings
 }
 
 pub type FleetSize = Int where 2 <= it <= 5
