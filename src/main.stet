@@ -7,6 +7,7 @@ import ./glider { Choice, Threshold }
 import ./loss { Transmission }
 import ./mission { Mission, RoundLimit }
 import ./outage_tree { any_covers }
+import ./plan { Goal, Search }
 import ./report
 import ./sweep
 
@@ -15,6 +16,8 @@ import ./sweep
 type Command =
   | sweep(MissionOptions)  // try every threshold, and print the exact chances
   | dive(DiveOptions)      // follow one dive, round by round
+  // find the highest ceiling that meets a goal, or with --ceiling the shortest deadline
+  | plan(PlanOptions)
 
 type Wishes = List<Choice> where it.size >= 2, "needs a wish for each of two or more gliders"
 
@@ -35,8 +38,14 @@ data DiveOptions {
     "--threshold is above --ceiling",
     threshold is not some(chosen) or chosen <= mission.rounds, "--threshold is above --rounds"
 
+data PlanOptions {
+  mission: MissionOptions,
+  goal: Goal,  // the least chance that all surface, as a percentage
+}
+
 Command is cli.Cli
 DiveOptions is cli.Cli { threshold as "-t --threshold N" }
+PlanOptions is cli.Cli { goal as "--goal P" }
 
 MissionOptions is cli.Cli {
   wishes as "WISH",
@@ -166,6 +175,7 @@ fn run() {
   match command {
     :sweep(options) => run_sweep(options)
     :dive(options) => run_dive(options)
+    :plan(options) => run_plan(options)
   }
 }
 
@@ -221,6 +231,19 @@ fn print_dive(mission: Mission, threshold: Threshold) {
   })
 
   io.write_stdout(batch)
+}
+
+fn run_plan(options: PlanOptions) {
+  search: Search = if options.mission.ceiling is none {
+    :highest_ceiling
+  } else {
+    :shortest_deadline
+  }
+
+  forecast = plan.best_forecast(read_mission(options.mission), search, options.goal)
+  io.write_stdout(
+    report.describe_plan(options.mission.wishes.size, options.goal, ["(none)"], [forecast])
+  )
 }
 
 fn main() -> u8 {

@@ -260,7 +260,7 @@ test "a chosen threshold has to be one that could be drawn" with scenarios {
 }
 
 test "a ceiling has to be from 1 to the round limit, and given once" with scenarios {
-  command = each("sweep", "dive")
+  command = each("sweep", "dive", "plan --goal 90")
   with_tool(() => {
     expect run_command("{command} --rounds 6 --ceiling 6 surface surface").exit_code == 0
     expect run_command("{command} --rounds 6 --ceiling 7 surface surface")
@@ -395,7 +395,7 @@ test "a second loss file is refused, and doesn't silently replace the first" wit
 }
 
 test "output that can't be written is reported, with exit code 3" with scenarios {
-  command = each("sweep", "dive")
+  command = each("sweep", "dive", "plan --goal 90")
   with_tool(() => {
     // It waits for its losses, so the reader has gone before anything is printed.
     tool = start_command("{command} -r 3 -f - stay stay")
@@ -412,5 +412,47 @@ test "help is printed, and isn't an error" with scenarios {
     expect help.exit_code == 0 and help.stderr == ""
     expect help.stdout.starts_with("usage: gliders COMMAND\nSimulates underwater gliders ")
     expect run_command("dive --help").stdout.contains("--threshold N")
+  })
+}
+
+test "no setting serves a fleet with an unwilling glider" with scenarios {
+  expected = """
+    2 gliders, goal 50%
+
+    record  rounds  ceiling  all surface  disagreement  goal
+    (none)  5       1        0/1          0/1           MISSED
+
+    no setting meets the goal on every record
+    """
+  with_tool(() => {
+    expect run_command("plan --rounds 5 --goal 50 surface stay") == printed(expected)
+  })
+}
+
+test "a plan needs no record" with scenarios {
+  expected = """
+    3 gliders, goal 75%
+
+    record  rounds  ceiling  all surface  disagreement  goal
+    (none)  6       4        3/4          1/4           met
+
+    use --rounds 6 --ceiling 4, which risks disagreement at most 1/4
+    """
+  with_tool(() => {
+    expect run_command("plan -r 6 --goal 75 -l all:3:4- surface surface surface")
+      == printed(expected)
+  })
+}
+
+test "a plan needs one goal, which is a whole percentage from 1 to 100" with scenarios {
+  with_tool(() => {
+    for goal in [1, 100] {
+      expect run_command("plan -r 3 --goal {goal} stay stay").exit_code == 0
+    }
+
+    for goal in ["", "--goal 0", "--goal 101", "--goal 99.5", "--goal 90%", "--goal 5 --goal 6"] {
+      result = run_command("plan -r 3 {goal} stay stay")
+      expect result.exit_code == 2 and result.stdout == "" and result.stderr.contains("--goal")
+    }
   })
 }

@@ -1,8 +1,10 @@
 // The text that the commands print. Gliders are shown by number, which is their id plus one.
 import unicode
 import ./dive { Dive }
+import ./forecast { Forecast, Setting }
 import ./glider { Choice, Threshold }
 import ./mission { Mission }
+import ./plan { Goal, advise, meets }
 import ./rows { are_consecutive, merge_into_rows }
 import ./sweep { Outcome, is_sweep, outcomes_are_counted, split_count, surface_count }
 
@@ -33,6 +35,39 @@ pub fn describe_sweep(mission: Mission, outcomes: [Outcome]) -> Text {
   success = "chance that all surface: {surfacings}/{outcomes.size}"
   risk = "chance of disagreement: {splits}/{outcomes.size}"
   "{describe_mission(mission)}\n\n{outcome_table(outcomes)}\n{success}\n{risk}\n"
+}
+
+// Takes each record's name and its best forecast.
+pub fn describe_plan(fleet_size: Size, goal: Goal, names: [Text], forecasts: [Forecast]) -> Text {
+  require names.size == forecasts.size, not forecasts.is_empty()
+
+  table = forecast_table(goal, names, forecasts)
+  "{fleet_size} gliders, goal {goal}%\n\n{table}\n{describe_advice(advise(forecasts, goal))}\n"
+}
+
+fn forecast_table(goal: Goal, names: [Text], forecasts: [Forecast]) -> Text {
+  var lines: List<List<Text>> = [
+    ["record", "rounds", "ceiling", "all surface", "disagreement", "goal"],
+  ]
+  for at, forecast in forecasts {
+    ceiling = forecast.setting.ceiling
+    lines.push([
+      names[at],
+      "{forecast.setting.round_limit}",
+      "{ceiling}",
+      "{forecast.surfacings}/{ceiling}",
+      "{forecast.splits}/{ceiling}",
+      if meets(forecast, goal) { "met" } else { "MISSED" },
+    ])
+  }
+
+  unicode.format_table(lines, [])
+}
+
+fn describe_advice(advice: Setting?) -> Text {
+  setting = advice else return "no setting meets the goal on every record"
+  options = "--rounds {setting.round_limit} --ceiling {setting.ceiling}"
+  "use {options}, which risks disagreement at most 1/{setting.ceiling}"
 }
 
 // Plays one dive, and passes `write` each round as it happens, so a long one takes no more memory.

@@ -16,7 +16,7 @@ true < pipe &
 exec 3> pipe
 wait
 
-for command in 'sweep -r 3 stay stay' 'dive -r 3 stay stay' '--help'; do
+for command in 'sweep -r 3 stay stay' 'dive -r 3 stay stay' 'plan -r 3 --goal 9 stay stay' '--help'; do
   output='a closed pipe'
   check $command >&3
   output='a file that is only open for reading'
