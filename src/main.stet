@@ -4,7 +4,7 @@ import io
 import system
 import ./dive { Dive }
 import ./glider { Choice, Threshold }
-import ./loss { Transmission }
+import ./loss { Outage, Transmission }
 import ./mission { Mission, RoundLimit }
 import ./outage_tree { any_covers }
 import ./plan { Goal, Search }
@@ -81,7 +81,21 @@ fn read_mission(options: MissionOptions) -> Mission {
     }
   }
 
-  var outages = List<loss.Outage>()
+  build_mission(options, read_outages(options))
+}
+
+fn build_mission(options: MissionOptions, outages: [Outage]) -> Mission {
+  Mission {
+    wishes: options.wishes,
+    round_limit: options.rounds,
+    ceiling: options.ceiling else options.rounds,
+    losses: loss.Pattern(outages),
+  }
+}
+
+// Reads those of --lose and --loss-file.
+fn read_outages(options: MissionOptions) -> List<Outage> {
+  var outages = List<Outage>()
   for at, text in options.lose {
     invariant every sent: Transmission {
       any_covers(outages, sent) == options_lose(options.lose[..at], options, sent)
@@ -90,24 +104,20 @@ fn read_mission(options: MissionOptions) -> Mission {
     outages.push(read_outage(text, options, "--lose {text}"))
   }
 
-  if options.loss_file is some(file) {
-    lines = read_lines(file)
-    for at, line in lines {
-      invariant every sent: Transmission {
-        any_covers(outages, sent)
-          == (options_lose(options.lose, options, sent) or lines_lose(lines[..at], options, sent))
-      }
+  if options.loss_file is some(file) { add_file(edit outages, file, options) }
+  outages
+}
 
-      text = without_comment(line)
-      if not text.is_empty() { outages.push(read_outage(text, options, place_in(file, at))) }
+fn add_file(edit outages: List<Outage>, file: cli.FileOrDash, options: MissionOptions) {
+  lines = read_lines(file)
+  for at, line in lines {
+    invariant every sent: Transmission {
+      any_covers(outages, sent)
+        == (any_covers(old outages, sent) or lines_lose(lines[..at], options, sent))
     }
-  }
 
-  Mission {
-    wishes: options.wishes,
-    round_limit: options.rounds,
-    ceiling: options.ceiling else options.rounds,
-    losses: loss.Pattern(outages),
+    text = without_comment(line)
+    if not text.is_empty() { outages.push(read_outage(text, options, place_in(file, at))) }
   }
 }
 
@@ -133,7 +143,7 @@ spec fn text_loses(text: Str, options: MissionOptions, sent: Transmission) -> Bo
 
 fn without_comment(line: Str) -> Str { line.cut('#').0.trim() }
 
-fn read_outage(text: Str, options: MissionOptions, place: Str) -> loss.Outage {
+fn read_outage(text: Str, options: MissionOptions, place: Str) -> Outage {
   claim if succeeds {
     every sent: Transmission { result.covers(sent) == text_loses(text, options, sent) }
   }
