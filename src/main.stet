@@ -3,6 +3,7 @@ import cli
 import io
 import system
 import ./dive { Dive }
+import ./forecast { Forecast }
 import ./glider { Choice, Threshold }
 import ./loss { Outage, Transmission }
 import ./mission { Mission, RoundLimit }
@@ -40,12 +41,20 @@ data DiveOptions {
 
 data PlanOptions {
   mission: MissionOptions,
-  goal: Goal,  // the least chance that all surface, as a percentage
+  goal: Goal,                     // the least chance that all surface, as a percentage
+  records: List<cli.FileOrDash>,  // the losses of one past deployment, written like a loss file
+}
+  where reads_stdin_at_most_once(records, mission.loss_file),
+    "standard input (-) is named twice, among --record and --loss-file"
+
+// A second reader would find it empty, and take that for a network that loses nothing.
+fn reads_stdin_at_most_once(records: [cli.FileOrDash], loss_file: cli.FileOrDash?) -> Bool {
+  records.count(record => record.text() == "-") + Int(loss_file?.text() == "-") <= 1
 }
 
 Command is cli.Cli
 DiveOptions is cli.Cli { threshold as "-t --threshold N" }
-PlanOptions is cli.Cli { goal as "--goal P" }
+PlanOptions is cli.Cli { goal as "--goal P", records as "--record FILE" }
 
 MissionOptions is cli.Cli {
   wishes as "WISH",
@@ -82,6 +91,13 @@ fn read_mission(options: MissionOptions) -> Mission {
   }
 
   build_mission(options, read_outages(options))
+}
+
+// `common` has the outages that are added to every record.
+fn read_record(file: cli.FileOrDash, options: MissionOptions, common: [Outage]) -> Mission {
+  var outages = copy common
+  add_file(edit outages, file, options)
+  build_mission(options, outages)
 }
 
 fn build_mission(options: MissionOptions, outages: [Outage]) -> Mission {
@@ -250,10 +266,23 @@ fn run_plan(options: PlanOptions) {
     :shortest_deadline
   }
 
-  forecast = plan.best_forecast(read_mission(options.mission), search, options.goal)
-  io.write_stdout(
-    report.describe_plan(options.mission.wishes.size, options.goal, ["(none)"], [forecast])
-  )
+  common = read_outages(options.mission)
+
+  // Each record is dropped once it's judged, so many take no more memory than one.
+  var names = List<Text>(), forecasts = List<Forecast>()
+  for file in options.records {
+    names.push(file.text())
+    forecasts.push(
+      plan.best_forecast(read_record(file, options.mission, common), search, options.goal)
+    )
+  }
+
+  if options.records.is_empty() {
+    names.push("(none)")
+    forecasts.push(plan.best_forecast(build_mission(options.mission, common), search, options.goal))
+  }
+
+  io.write_stdout(report.describe_plan(options.mission.wishes.size, options.goal, names, forecasts))
 }
 
 fn main() -> u8 {

@@ -456,3 +456,94 @@ test "a plan needs one goal, which is a whole percentage from 1 to 100" with sce
     }
   })
 }
+
+test "with a ceiling, a plan finds the shortest deadline" with scenarios {
+  expected = """
+    3 gliders, goal 90%
+
+    record     rounds  ceiling  all surface  disagreement  goal
+    calm.txt   10      10       10/10        0/10          met
+    storm.txt  13      10       9/10         0/10          met
+
+    use --rounds 13 --ceiling 10, which risks disagreement at most 1/10
+    """
+  command = "plan --rounds 20 --ceiling 10 --goal 90 --record calm.txt --record storm.txt"
+  with_tool(() => {
+    write_file("calm.txt", "# nothing lost\n")
+    write_file("storm.txt", "all:all:3-6\nall:3:14-  # glider 3 goes deaf\n")
+    expect run_command("{command} surface surface surface") == printed(expected)
+  })
+}
+
+test "without one, it finds the highest ceiling, and every record gets the other losses"
+    with scenarios {
+  expected = """
+    3 gliders, goal 75%
+
+    record    rounds  ceiling  all surface  disagreement  goal
+    -         12      5        4/5          0/5           met
+    calm.txt  12      8        6/8          0/8           met
+
+    use --rounds 12 --ceiling 5, which risks disagreement at most 1/5
+    """
+  command = "plan --rounds 12 --goal 75 --lose 1:3:all --loss-file far.txt"
+  records = "--record - --record calm.txt"
+  with_tool(() => {
+    write_file("far.txt", "3:1:all\n")
+    write_file("calm.txt", "")
+    expect run_command("{command} {records} surface surface surface", input: "all:all:5-8\n")
+      == printed(expected)
+  })
+}
+
+test "nothing is advised if one record misses the goal, however narrowly" with scenarios {
+  expected = """
+    2 gliders, goal 67%
+
+    record    rounds  ceiling  all surface  disagreement  goal
+    cut.txt   8       3        2/3          1/3           MISSED
+    late.txt  8       3        3/3          0/3           met
+
+    no setting meets the goal on every record
+    """
+  command = "plan --rounds 8 --ceiling 3 --goal 67 --record cut.txt --record late.txt"
+  with_tool(() => {
+    write_file("cut.txt", "1:2:3-\n")
+    write_file("late.txt", "all:all:1-5\n")
+    expect run_command("{command} surface surface") == printed(expected)
+  })
+}
+
+test "a record that's missing or mistaken is refused, and nothing is printed" with scenarios {
+  command = "plan --rounds 6 --goal 90 --record good.txt --record bad.txt surface surface"
+  with_tool(() => {
+    write_file("good.txt", "1:2:3\n")
+    expect run_command(command) == refused("\"bad.txt\": no such file or folder")
+
+    write_file("bad.txt", "1:2:1\n1:3:2\n")
+    expect run_command(command)
+      == refused("bad.txt, line 2: it names a glider that isn't in the fleet")
+
+    write_file("bad.txt", "# from the modem's log\r1:2:3\r")
+    expect run_command(command) == refused("bad.txt, line 1: a line has to end with LF or CR LF")
+  })
+}
+
+test "standard input can't be named twice" with scenarios {
+  files = each("--record - --record -", "--record - -f -", "-f - --record calm --record -")
+  with_tool(() => {
+    write_file("calm", "")
+    expect run_command("plan -r 3 --goal 50 {files} surface surface", input: "1:2:1\n")
+      == refused("standard input (-) is named twice, among --record and --loss-file (see --help)")
+  })
+}
+
+test "a loss file on standard input is added to every record" with scenarios {
+  command = "plan -r 6 --goal 50 --record calm --record calm surface surface"
+  with_tool(() => {
+    write_file("calm", "")
+    expected = run_command("{command} -l 1:2:2-")
+    expect expected.stdout.count("\ncalm    6       2 ") == 2
+    expect run_command("{command} -f -", input: "1:2:2-\n") == expected
+  })
+}
