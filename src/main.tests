@@ -1,6 +1,9 @@
 // These tests run the real main on a simulated machine.
 import server/scenarios { CommandResult, run_command, start_command, write_file }
-import ./model { DozenRounds, FleetSize, Recipe, Request, World, all_messages, draw_request }
+import ./forecast { Setting }
+import ./model {
+  DozenRounds, FleetSize, Recipe, Request, World, all_messages, draw_request, settings_to_try,
+}
 
 fn with_tool(scene: fn()) { scenarios.run(main, autostart: false, scene) }
 
@@ -545,5 +548,74 @@ test "a loss file on standard input is added to every record" with scenarios {
     expected = run_command("{command} -l 1:2:2-")
     expect expected.stdout.count("\ncalm    6       2 ") == 2
     expect run_command("{command} -f -", input: "1:2:2-\n") == expected
+  })
+}
+
+// Runs a sweep, and returns the row that a plan should have for that record and setting.
+fn swept_row(record: Str, setting: Setting, goal: Int, arguments: Str) -> List<Text> {
+  sweep = run_command(
+    "sweep -r {setting.round_limit} --ceiling {setting.ceiling} -f {record} {arguments}"
+  )
+  [surfacings, splits] = sweep.stdout.lines()
+      .last_items(2)
+      .map(line => "{line.cut_last(' ').1 else line}")
+    else panic("a sweep is too short")
+  count = surfacings.cut('/').0.to_int() else panic("a sweep has no chance that all surface")
+  is_met = count * 100 / setting.ceiling >= goal
+  [
+    "{record}",
+    "{setting.round_limit}",
+    "{setting.ceiling}",
+    surfacings,
+    splits,
+    if is_met { "met" } else { "MISSED" },
+  ]
+}
+
+type RecordCount = Int where 1 <= it <= 3
+
+test "a printed plan is what a pilot would find by sweeping every setting" (
+  fleet_size: FleetSize,
+  round_limit: DozenRounds,
+  record_count: RecordCount,
+  goal: Goal,
+  seed: Int,
+) with scenarios {
+  common = draw_request(fleet_size, round_limit, seed)
+  words = common.world.wishes.map(wish => "{wish.name}")
+    + common.outages.first_items(1).map(outage => "-l {outage}")
+  arguments = words.join(" ")
+  best_first = settings_to_try(round_limit, common.world.chosen_ceiling)
+  with_tool(() => {
+    var command = "plan -r {round_limit} --goal {goal} {arguments}", serving_all = copy best_first
+    if common.world.chosen_ceiling is some(ceiling) { command.add(" --ceiling {ceiling}") }
+
+    var rows = List<List<Text>>()
+    for number in 1..=record_count {
+      record = "record{number}"
+      write_file(record, draw_request(fleet_size, round_limit, seed +% number).outages.join("\n"))
+      command.add(" --record {record}")
+
+      tried = best_first.map(setting => swept_row(record, setting, goal, arguments))
+      rows.push(tried.first_where(row => row[5] == "met") else tried[tried.size - 1])
+      for at, row in tried {
+        if row[5] != "met" { serving_all.retain(setting => setting != best_first[at]) }
+      }
+    }
+
+    result = run_command(command)
+    expect result.exit_code == 0 and result.stderr == ""
+
+    sections = result.stdout.split_text("\n\n").list()
+    expect sections.size == 3
+    expect sections[0] == "{fleet_size} gliders, goal {goal}%"
+    expect sections[1].lines()[1..].map(line => read_cells(line)) == rows
+    if serving_all.first() is some(best) {
+      expect sections[2]
+        == "use --rounds {best.round_limit} --ceiling {best.ceiling}, "
+          + "which risks disagreement at most 1/{best.ceiling}\n"
+    } else {
+      expect sections[2] == "no setting meets the goal on every record\n"
+    }
   })
 }
