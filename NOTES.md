@@ -31,7 +31,9 @@ None.
 - No fraction is reduced: each is a count of thresholds over the ceiling, as in `0/6`.
 - `--goal` is a whole percentage from 1 to 100, and is compared with no rounding, so 2/3 misses 67.
 - A record that's unreadable or malformed is refused as a loss file is, and nothing is printed.
-- Standard input can be named as `-` only once, among the records and `--loss-file`.
+- Standard input can be named only once, among the records and `--loss-file`. `/dev/stdin` and
+  `/dev/fd/0` count as naming it, as `-` does.
+- A plan shows a control character in a record's name as U+FFFD, so that it can't break the table.
 - The exit code is 0 even if the fleet splits or no setting meets the goal, 2 for bad input, and 3
   if output couldn't be written. That includes the help, and a reader that leaves early, as with
   `| head`.

@@ -45,12 +45,14 @@ data PlanOptions {
   records: List<cli.FileOrDash>,  // the losses of one past deployment, written like a loss file
 }
   where reads_stdin_at_most_once(records, mission.loss_file),
-    "standard input (-) is named twice, among --record and --loss-file"
+    "standard input is named twice, among --record and --loss-file"
 
 // A second reader would find it empty, and take that for a network that loses nothing.
 fn reads_stdin_at_most_once(records: [cli.FileOrDash], loss_file: cli.FileOrDash?) -> Bool {
-  records.count(record => record.text() == "-") + Int(loss_file?.text() == "-") <= 1
+  records.count(record => is_stdin(record)) + Int(loss_file is some(file) and is_stdin(file)) <= 1
 }
+
+fn is_stdin(file: cli.FileOrDash) -> Bool { file.text() is "-" | "/dev/stdin" | "/dev/fd/0" }
 
 Command is cli.Cli
 DiveOptions is cli.Cli { threshold as "-t --threshold N" }
