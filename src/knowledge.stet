@@ -76,6 +76,16 @@ proof fn lower_levels_are_known(
   }
 }
 
+pub proof fn lower_levels_are_reached(mission: Mission, round: Int, level: Int, lower: Int) {
+  claim every id in 0..mission.wishes.size {
+    if lower <= level and has_reached(mission, round, id, level) {
+      has_reached(mission, round, id, lower)
+    }
+  } by {
+    lower_levels_are_known(mission, round, id, id, level, lower)
+  }
+}
+
 // Once one glider reaches a level, every glider has reached all the levels below it.
 pub proof fn nobody_lags_by_two(
   mission: Mission,
@@ -108,4 +118,38 @@ pub proof fn perfect_links_raise_levels(mission: Mission, round: Int) {
   decreases round
 
   if round > 0 { perfect_links_raise_levels(mission, round - 1) }
+}
+
+// What's known after a round is the same under any deadline that allows that round, and any
+// ceiling.
+pub proof fn knowledge_ignores_the_setting(
+  a: Mission,
+  b: Mission,
+  round: Int,
+  id: Int,
+  other: Int,
+  level: Int,
+) {
+  require a.wishes == b.wishes, identical(a.losses, b.losses)
+  require round <= a.round_limit, round <= b.round_limit
+
+  claim knows(a, round, id, other, level) == knows(b, round, id, other, level)
+  decreases (round, Int(id == other))
+
+  if round < 0 { return }
+  if id == other {
+    prove every peer in 0..a.wishes.size {
+      if peer != id {
+        knows(a, round, id, peer, level - 1) == knows(b, round, id, peer, level - 1)
+      }
+    } by {
+      knowledge_ignores_the_setting(a, b, round, id, peer, level - 1)
+    }
+  } else if round > 0 {
+    prove every source in 0..a.wishes.size {
+      knows(a, round - 1, source, other, level) == knows(b, round - 1, source, other, level)
+    } by {
+      knowledge_ignores_the_setting(a, b, round - 1, source, other, level)
+    }
+  }
 }
