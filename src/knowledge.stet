@@ -153,3 +153,12 @@ pub proof fn knowledge_ignores_the_setting(
     }
   }
 }
+
+pub proof fn levels_never_fall(mission: Mission, round: Int, later: Int, id: Int, level: Int) {
+  require has_reached(mission, round, id, level), round <= later <= mission.round_limit
+
+  claim has_reached(mission, later, id, level)
+  decreases later
+
+  if round < later { levels_never_fall(mission, round, later - 1, id, level) }
+}

@@ -1,9 +1,12 @@
 // Finds the best setting that meets a pilot's goal, for one record of losses and for all of them.
-import ./dive { Dive }
+import ./dive { Dive, surfaces }
 import ./forecast { Forecast, Reach, Setting, with_setting }
 import ./glider { Threshold }
+import ./knowledge { knowledge_ignores_the_setting, levels_never_fall, lower_levels_are_reached }
 import ./mission { Mission }
-import ./sweep { surface_count }
+import ./sweep { raises_fleet, surface_count }
+
+part advice
 
 // The least chance that all surface, as a percentage.
 pub type Goal = Int where 1 <= it <= 100
@@ -110,21 +113,4 @@ fn highest_ceiling(mission: Mission, goal: Goal) -> Forecast {
     if meets(forecast, goal) or ceiling == 1 { return forecast }
     ceiling -= 1
   }
-}
-
-// Takes each record's best forecast. A later deadline or a lower ceiling never makes it less likely
-// that all surface, so the most cautious of their settings serves every record.
-pub fn advise(forecasts: [Forecast], goal: Goal) -> Setting? {
-  require not forecasts.is_empty()
-
-  var advice = forecasts[0].setting
-  for forecast in forecasts {
-    if not meets(forecast, goal) { return none }
-    advice = Setting {
-      round_limit: max(advice.round_limit, forecast.setting.round_limit),
-      ceiling: min(advice.ceiling, forecast.setting.ceiling),
-    }
-  }
-
-  advice
 }
