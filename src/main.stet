@@ -69,11 +69,7 @@ MissionOptions is cli.Cli {
 type BadInput { message: Text }
 
 fn read_mission(options: MissionOptions) -> Mission {
-  claim if succeeds {
-    result.wishes == options.wishes
-      and result.round_limit == options.rounds
-      and result.ceiling == (options.ceiling else options.rounds)
-  }
+  claim if succeeds { has_options(result, options) }
 
   claim if succeeds and options.loss_file is some(file) {
     any read_lines(opened) returned _ { identical(opened, file) }
@@ -97,6 +93,21 @@ fn read_mission(options: MissionOptions) -> Mission {
 
 // `common` has the outages that are added to every record.
 fn read_record(file: cli.FileOrDash, options: MissionOptions, common: [Outage]) -> Mission {
+  claim if succeeds { has_options(result, options) }
+  claim before read_lines(opened) { identical(opened, file) }
+
+  // A message between two gliders is delivered unless `common` or a line of this record covers it.
+  claim if succeeds {
+    any read_lines(_) returned lines {
+      every sent: Transmission {
+        if is_between_gliders(sent, options) {
+          result.delivers(sent.sender - 1, sent.receiver - 1, sent.round)
+            == not (any_covers(common, sent) or lines_lose(lines, options, sent))
+        }
+      }
+    }
+  }
+
   var outages = copy common
   add_file(edit outages, file, options)
   build_mission(options, outages)
@@ -137,6 +148,12 @@ fn add_file(edit outages: List<Outage>, file: cli.FileOrDash, options: MissionOp
     text = without_comment(line)
     if not text.is_empty() { outages.push(read_outage(text, options, place_in(file, at))) }
   }
+}
+
+spec fn has_options(mission: Mission, options: MissionOptions) -> Bool {
+  mission.wishes == options.wishes
+    and mission.round_limit == options.rounds
+    and mission.ceiling == (options.ceiling else options.rounds)
 }
 
 spec fn is_between_gliders(sent: Transmission, options: MissionOptions) -> Bool {
@@ -262,6 +279,30 @@ fn print_dive(mission: Mission, threshold: Threshold) {
 }
 
 fn run_plan(options: PlanOptions) {
+  claim if succeeds {
+    any report.describe_plan(_, _, _, _) returned text { io.printed() == text.bytes }
+  }
+
+  // There's a row for each record, in order, with the best setting for that record's own losses.
+  claim before report.describe_plan(_, goal, names, forecasts) {
+    goal == options.goal
+      and forecasts.size == max(options.records.size, 1)
+      and any read_outages(given) returned common {
+        identical(given, options.mission)
+          and if options.records.is_empty() {
+            is_best_for(forecasts[0], build_mission(options.mission, common), options)
+          } else {
+            every at, file in options.records {
+              names[at] == file.text() and any read_record(opened, _, added) returned mission {
+                identical(opened, file)
+                  and added == common
+                  and is_best_for(forecasts[at], mission, options)
+              }
+            }
+          }
+      }
+  }
+
   search: Search = if options.mission.ceiling is none {
     :highest_ceiling
   } else {
@@ -272,10 +313,17 @@ fn run_plan(options: PlanOptions) {
 
   // Each record is dropped once it's judged, so many take no more memory than one.
   var names = List<Text>(), forecasts = List<Forecast>()
-  for file in options.records {
-    names.push(file.text())
+  for done, record in options.records {
+    invariant names.size == done and forecasts.size == done
+    invariant every at, file in options.records[..done] {
+      names[at] == file.text() and any read_record(opened, _, added) returned mission {
+        identical(opened, file) and added == common and is_best_for(forecasts[at], mission, options)
+      }
+    }
+
+    names.push(record.text())
     forecasts.push(
-      plan.best_forecast(read_record(file, options.mission, common), search, options.goal)
+      plan.best_forecast(read_record(record, options.mission, common), search, options.goal)
     )
   }
 
@@ -285,6 +333,16 @@ fn run_plan(options: PlanOptions) {
   }
 
   io.write_stdout(report.describe_plan(options.mission.wishes.size, options.goal, names, forecasts))
+}
+
+spec fn is_best_for(forecast: Forecast, mission: Mission, options: PlanOptions) -> Bool {
+  has_options(mission, options.mission)
+    and plan.is_best_forecast(
+      forecast,
+      mission,
+      if options.mission.ceiling is not none { :shortest_deadline } else { :highest_ceiling },
+      options.goal,
+    )
 }
 
 fn main() -> u8 {

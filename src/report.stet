@@ -37,9 +37,28 @@ pub fn describe_sweep(mission: Mission, outcomes: [Outcome]) -> Text {
   "{describe_mission(mission)}\n\n{outcome_table(outcomes)}\n{success}\n{risk}\n"
 }
 
+// Whether the last line of `report` gives this advice.
+pub spec fn gives_advice(report: [u8], advice: Setting?) -> Bool {
+  if advice is some(setting) {
+    report.ends_with(
+      "\nuse --rounds ".bytes
+        + signed_decimal(setting.round_limit)
+        + " --ceiling ".bytes
+        + signed_decimal(setting.ceiling)
+        + ", which risks disagreement at most ".bytes
+        + fraction(1, setting.ceiling)
+        + ['\n']
+    )
+  } else {
+    report.ends_with("\nno setting meets the goal on every record\n".bytes)
+  }
+}
+
 // Takes each record's name and its best forecast.
 pub fn describe_plan(fleet_size: Size, goal: Goal, names: [Text], forecasts: [Forecast]) -> Text {
   require names.size == forecasts.size, not forecasts.is_empty()
+
+  claim gives_advice(result, advise(forecasts, goal))
 
   table = forecast_table(goal, names, forecasts)
   "{fleet_size} gliders, goal {goal}%\n\n{table}\n{describe_advice(advise(forecasts, goal))}\n"
