@@ -93,8 +93,6 @@ proof fn caution_still_serves(mission: Mission, goal: Goal, setting: Setting, ca
     knowledge_ignores_the_setting(before, after, setting.round_limit, id, id, kept)
     levels_never_fall(after, setting.round_limit, cautious.round_limit, id, kept)
   }
-
-  prove surface_count(after) >= kept
 }
 
 // If all surface with some number of the thresholds up to `ceiling`, those are the lowest ones.

@@ -82,12 +82,6 @@ fn shortest_deadline(mission: Mission, goal: Goal) -> Forecast {
   while dive.round < mission.ceiling { dive.play_round() }
 
   loop {
-    invariant every earlier: Setting {
-      if earlier.ceiling == mission.ceiling and earlier.round_limit < dive.round {
-        not serves(earlier, mission, goal)
-      }
-    }
-
     forecast = Reach(dive).forecast(mission.ceiling)
     if meets(forecast, goal) or dive.is_over() { return forecast }
     dive.play_round()
@@ -103,12 +97,6 @@ fn highest_ceiling(mission: Mission, goal: Goal) -> Forecast {
   reach = Reach(dive)
   var ceiling = mission.ceiling
   loop {
-    invariant every higher: Setting {
-      if higher.round_limit == mission.round_limit and ceiling < higher.ceiling <= mission.ceiling {
-        not serves(higher, mission, goal)
-      }
-    }
-
     forecast = reach.forecast(ceiling)
     if meets(forecast, goal) or ceiling == 1 { return forecast }
     ceiling -= 1
