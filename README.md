@@ -2,23 +2,31 @@
 
 Underwater gliders have to decide by a deadline whether to surface, over acoustic links that may
 lose any message. No protocol can make them always agree. This one disagrees with a chance of at
-most 1 in the number of rounds, and the simulator gives the exact chance for your loss pattern.
+most 1 in N, for an N that you choose, up to the number of rounds. The simulator gives the exact
+chance for your loss pattern, and helps you to choose N and the deadline.
 
 ## What each glider does
-1. Before the first round, glider 1 draws a *threshold* at random, from 1 to the round limit.
-2. In each round, every glider sends every other all that it knows: wishes, levels and the threshold.
+1. Before the first round, glider 1 draws a *threshold* at random, from 1 to the *ceiling*, N.
+That's the round limit, unless `--ceiling` sets a lower one.
+2. In each round, every glider sends every other all that it knows: wishes, levels and the
+threshold.
 3. A glider starts at *level* 0. It reaches level n + 1 once it knows that all the others have
    reached level n.
 4. At the deadline it surfaces if it knows that all are willing, and its level is at least the
    threshold. Otherwise it stays.
 
-Levels stay within one of each other, so only one threshold can fall between them. The bound assumes
-that what's lost doesn't depend on the threshold that was drawn.
+Levels stay within one of each other, so only one threshold can fall between them. A lower ceiling
+makes it likelier that all surface, but allows a higher chance of a split.
+
+**The 1-in-N bound fails against a jammer who learns the threshold.** It assumes that what's lost
+doesn't depend on the threshold that was drawn. A jammer who knows it can split a willing fleet
+every time.
 
 ## Running it
-Build it with `stet build`, which writes tmp/main. Give one wish, `surface` or `stay`, for each glider.
+Build it with `stet build`, which writes tmp/main. Give one wish, `surface` or `stay`, for each
+glider.
 
-`sweep` tries every threshold. Here glider 3 hears nothing from round 4 on:
+`sweep` tries every threshold up to the ceiling. Here glider 3 hears nothing from round 4 on:
 
     $ tmp/main sweep --rounds 6 --lose all:3:4- surface surface surface
     3 gliders, 6 rounds, 6 of 36 messages lost
@@ -28,6 +36,7 @@ Build it with `stet build`, which writes tmp/main. Give one wish, `surface` or `
     4          SPLIT        1 2      3
     5-6        all stay     -        1 2 3
 
+    chance that all surface: 3/6
     chance of disagreement: 1/6
 
 `dive` follows one threshold, round by round. Without `--threshold`, it's drawn at random.
@@ -48,39 +57,101 @@ part is a number (`3`), a range (`2-5`), an open range (`4-`) or `all`. A loss i
 `1:2:all` leaves the link from 2 to 1 working. `--loss-file FILE` reads more of them, one on each
 line, where `#` starts a comment. `-` is standard input.
 
-A sweep's time grows with the square of the rounds and the cube of the gliders. Three gliders and
-3,000 rounds take about a second, and 20,000 rounds take 40 seconds. A loss file with many thousands
-of lines can make that a few times as long.
+A sweep's time grows with the rounds times the ceiling, and with the cube of the gliders. With the
+default ceiling, three gliders and 3,000 rounds take about a second, and 20,000 rounds take 40
+seconds. A loss file with many thousands of lines can make that a few times as long.
+
+## Planning a mission
+`plan` finds a deadline and a ceiling with which all surface at least `--goal` percent of the time.
+Write down the losses of each past deployment as a *record*, in the form of a loss file:
+
+    $ echo '# nothing lost' > calm.txt
+    $ printf 'all:all:3-6\nall:3:14-  # glider 3 goes deaf\n' > storm.txt
+
+Say that you can wait for 20 rounds, and want all to surface nine times in ten. Without `--ceiling`,
+a plan keeps that deadline and finds the highest ceiling, which has the lowest bound on a split:
+
+    $ tmp/main plan --rounds 20 --goal 90 --record calm.txt --record storm.txt \
+        surface surface surface
+    3 gliders, goal 90%
+
+    record     rounds  ceiling  all surface  disagreement  goal
+    calm.txt   20      20       20/20        0/20          met
+    storm.txt  20      10       9/10         1/10          met
+
+    use --rounds 20 --ceiling 10, which risks disagreement at most 1/10
+
+Each row has the best setting for that record alone, and the last line has the best for all of them.
+With `--ceiling`, a plan keeps that ceiling and finds the shortest deadline, up to `--rounds`:
+
+    $ tmp/main plan --rounds 20 --ceiling 10 --goal 90 --record calm.txt --record storm.txt \
+        surface surface surface
+    3 gliders, goal 90%
+
+    record     rounds  ceiling  all surface  disagreement  goal
+    calm.txt   10      10       10/10        0/10          met
+    storm.txt  13      10       9/10         0/10          met
+
+    use --rounds 13 --ceiling 10, which risks disagreement at most 1/10
+
+So 13 rounds are enough. A sweep shows what that setting does in the storm:
+
+    $ tmp/main sweep --rounds 13 --ceiling 10 --loss-file storm.txt surface surface surface
+    3 gliders, 13 rounds, 24 of 78 messages lost
+
+    threshold  outcome      surface  stay
+    1-9        all surface  1 2 3    -
+    10         all stay     -        1 2 3
+
+    chance that all surface: 9/10
+    chance of disagreement: 0/10
+
+**Rounds beyond the end of a record count as lossless.** So a plan for more rounds than were
+recorded can be too hopeful. Keep `--rounds` within your shortest record, or end each record with a
+line like `all:all:501-`, which loses everything after its 500 rounds.
+
+`--lose` and `--loss-file` are added to every record. A record of `-` is standard input, and with no
+`--record` there's one empty one, named `(none)`. If no setting serves a record, its row says
+`MISSED`, and shows `--rounds` with the given ceiling, or 1. Then nothing is advised.
+
+A plan plays one dive for each record. Twenty records of 10,000 rounds for six gliders, with 30% of
+the messages lost, take about two seconds.
 
 ## What's proved, and what's tested
-Proved of the simulation, for any number of gliders and rounds, any wishes and any loss pattern:
+Proved of the simulation, for any number of gliders and rounds, and any ceiling, wishes and losses:
 - After every round, no two gliders' levels differ by more than one.
 - No glider surfaces unless all are willing, and each one's wish has reached it.
-- A sweep tries each threshold once, and at most one of them splits the fleet.
+- A sweep tries each threshold up to the ceiling once, and at most one of them splits the fleet.
 - If all are willing and nothing is lost, all surface, whatever the threshold.
-- Each glider's level is exactly what the delivered messages allow, as src/knowledge.stet defines it.
+- Each glider's level is exactly what the delivered messages allow, as src/knowledge.stet defines
+  it.
 
 Proved of the commands, with the place where each proof stops:
-- **The chance.** A sweep that succeeds ends its output with the number of thresholds that split the
-  fleet, over the round limit. That number is never more than 1.
+- **The chances.** A sweep that succeeds ends its output with the number of thresholds with which
+  all surface, and the number that split the fleet, each over the ceiling. The second is at most 1.
+- **The plan.** For each record, it finds the best setting that meets the goal, or finds rightly
+  that none does, and its two counts are those that a sweep of that setting gives. The last line
+  advises a setting that meets the goal on every record, no better one does, and it advises one
+  whenever one exists. Writing out the first line and the rows is only tested.
 - **The dive.** It starts from the wishes, rounds, losses and `--threshold` that were given. Without
-  a threshold, it takes a single random number, which has one possible value for each threshold.
-  That the system makes those values equally likely is assumed. A script counts 1,500 real draws,
-  which would only show a large bias.
+  a threshold, it takes a single random number, which has one possible value for each threshold up
+  to the ceiling. That the system makes those values equally likely is assumed. A script counts
+  1,500 real draws, which would only show a large bias.
 - **The table.** When thresholds are merged into rows, each is in exactly one row, with its own
   decisions, and no row has a threshold that wasn't tried. The word for a row's outcome fits its
   decisions. Writing the rows out, with their ranges and gliders' numbers, is only tested.
-- **The losses.** A well-formed `FROM:TO:ROUNDS` loses just the messages that it names. It's accepted
-  exactly if its gliders are in the fleet and it names a link between two of them. The network
-  delivers a message unless a `--lose`, or a line that was read from the loss file, names it.
-  Reading those lines, cutting off comments, numbers with leading zeros and refusing malformed
-  losses are only tested.
+- **The losses.** A well-formed `FROM:TO:ROUNDS` loses just the messages that it names. It's
+  accepted exactly if its gliders are in the fleet and it names a link between two of them. The
+  network delivers a message unless a `--lose`, or a line that was read from the loss file or from
+  the record being judged, names it. Reading those lines, cutting off comments, numbers with leading
+  zeros and refusing malformed losses are only tested.
 
 The proofs are about runs that finish. Overflow, and the few indexes and preconditions that aren't
 proved, are checked at run time.
 
 Also only tested: reading the command line and choosing the command, the printed count of lost
 messages, the text of a dive, and the exit codes, including that for output that can't be written.
-Tests compare the simulation and both printed reports with a separate model, on random missions whose
-losses take every form. They also compare the simulation with it on every loss pattern for 2 gliders
-with 5 rounds and for 3 gliders with 2. A script checks that long loss files stay fast.
+Tests compare the simulation, and printed sweeps and dives, with a separate model, on random
+missions whose losses take every form. They also compare the simulation with it on every loss
+pattern for 2 gliders with 5 rounds and for 3 gliders with 2. Printed plans are compared with the
+printed sweeps of every setting. Scripts check that long loss files and records stay fast.
