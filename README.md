@@ -7,16 +7,16 @@ chance for your loss pattern, and helps you to choose N and the deadline.
 
 ## What each glider does
 1. Before the first round, glider 1 draws a *threshold* at random, from 1 to the *ceiling*, N.
-That's the round limit, unless `--ceiling` sets a lower one.
+   That's the round limit, unless `--ceiling` sets a lower one.
 2. In each round, every glider sends every other all that it knows: wishes, levels and the
-threshold.
+   threshold.
 3. A glider starts at *level* 0. It reaches level n + 1 once it knows that all the others have
    reached level n.
 4. At the deadline it surfaces if it knows that all are willing, and its level is at least the
    threshold. Otherwise it stays.
 
 Levels stay within one of each other, so only one threshold can fall between them. A lower ceiling
-makes it likelier that all surface, but allows a higher chance of a split.
+can make it likelier that all surface, but allows a higher chance of a split.
 
 **The 1-in-N bound fails against a jammer who learns the threshold.** It assumes that what's lost
 doesn't depend on the threshold that was drawn. A jammer who knows it can split a willing fleet
