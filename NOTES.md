@@ -1,12 +1,22 @@
 # Notes
 
 ## Open questions
-None.
+1. **Is it right that the other gliders allow for the early one?** With `--early`, they can go on
+   gaining levels after it has decided. If they used just the usual test, every threshold in that
+   gap would split the fleet: all four do for `--rounds 8 --early 2:4 --lose all:all:1-4`. That
+   breaks rule 3, which SPEC.md gives and the ticket doesn't lift, so the rule is kept. Messages
+   also carry the level at which the early glider decided, and a glider that has heard it stays if
+   the threshold is two or more above it. This changes an answer only for losses with which two or
+   more thresholds would have split the fleet. The lowest of them still does, and with the others
+   all stay.
+2. **Should a glider always stay once it has heard that the early one stayed?** That would avoid
+   more splits. But it would change answers that break no rule, so for now it doesn't.
 
 ## Rules that must always hold
 1. No two gliders' levels ever differ by more than one.
 2. No glider surfaces without having learned that every glider is willing.
-3. For a fixed loss pattern, at most one threshold splits the fleet, whatever the ceiling.
+3. For a fixed loss pattern, at most one threshold splits the fleet, whatever the ceiling, and with
+   or without `--early`.
 4. If every glider is willing and no message is lost, they all surface, whatever the ceiling.
 5. A sweep's two chances, that all surface and of disagreement, are exact: every threshold up to
    the ceiling is played, however long that takes, and counted once.
@@ -14,6 +24,7 @@ None.
 7. Each row of a plan has the fractions that a sweep prints for that setting and those losses.
 8. A plan's advised setting meets the goal on every record, no better one does, and one is advised
    whenever one exists.
+9. Nothing that happens after its round changes the early glider's decision.
 
 ## Other rules
 - Levels are those of Varghese and Lynch's randomized coordinated attack: a glider's level is one
@@ -25,8 +36,11 @@ None.
 - Losses may overlap, and a message is counted as lost only once.
 - A loss file's lines end with LF or CR LF. Any other line break inside a line is refused, even in
   a comment, where it could hide a loss. The last line needs no line break.
-- `--ceiling` is from 1 to `--rounds`, and `--threshold` is from 1 to the ceiling. All the rounds
-  are played, whatever the ceiling.
+- `--ceiling` is from 1 to `--rounds`, or to the round of `--early` if that's given, and defaults to
+  the highest. `--threshold` is from 1 to the ceiling. All the rounds are played, whatever the
+  ceiling.
+- `--early` takes one glider in the fleet and one round from 1 to `--rounds`, both in plain digits.
+  Anything else is refused, and so is `--early` in a plan.
 - Only `--lose` and `--record` may be repeated.
 - No fraction is reduced: each is a count of thresholds over the ceiling, as in `0/6`.
 - `--goal` is a whole percentage from 1 to 100, and is compared with no rounding, so 2/3 misses 67.
