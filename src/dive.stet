@@ -57,6 +57,7 @@ pub fn Dive.play_round(edit self) {
   messages = @gliders.map(glider => glider.message())
   @gliders = List.filled_by(@gliders.size, id => @after_listening(id, messages))
   @round += 1
+  if @mission.early is some(early) and early.round == @round { @gliders[early.id].decide_early() }
 }
 
 // Returns the glider `id` as it is once the next round's messages have reached it or been lost.
@@ -123,9 +124,9 @@ pub fn Dive.decisions(self) -> List<Choice> {
   @gliders.map(glider => glider.decide())
 }
 
-// A glider surfaces exactly if all are willing, and its level at the deadline meets the threshold.
+// A glider surfaces exactly if all are willing, and its level meets the threshold when it decides.
 pub spec fn surfaces(mission: Mission, threshold: Int, id: Int) -> Bool {
-  mission.all_are_willing() and has_reached(mission, mission.round_limit, id, threshold)
+  mission.all_are_willing() and has_reached(mission, mission.decision_round(id), id, threshold)
 }
 
 pub spec fn are_decisions(decisions: [Choice], mission: Mission, threshold: Int) -> Bool {

@@ -9,8 +9,9 @@ import ./sweep { raises_fleet, split_count, splits_fleet, surface_count }
 // What a pilot can choose: a deadline and a ceiling.
 pub data Setting { round_limit: RoundLimit, ceiling: Threshold } where ceiling <= round_limit
 
+// Every glider decides at the setting's deadline.
 pub spec fn with_setting(mission: Mission, setting: Setting) -> Mission {
-  Mission { ..mission, round_limit: setting.round_limit, ceiling: setting.ceiling }
+  Mission { ..mission, round_limit: setting.round_limit, ceiling: setting.ceiling, early: none }
 }
 
 // How many of a setting's thresholds bring all the gliders up, and how many split them.

@@ -24,6 +24,7 @@ pub type Glider {
   pub readonly id: Int,
   pub readonly news: List<News?>,  // The latest of each glider, by id, including this one.
   pub readonly threshold: Threshold?,
+  pub readonly decision: Choice?,  // What it decided, if it has decided early.
 }
   claim @news.size >= 2 and 0 <= @id < @news.size
   claim @news[@id] is some(own) and is_earned(own.level, @id, @news)
@@ -51,7 +52,7 @@ pub fn Glider.new(id: Int, fleet_size: Size, wish: Choice, threshold: Threshold?
   var news = List<News?>.filled(fleet_size, none)
   news[id] = News { wish, level: 0 }
   prove support(news[if id == 0 { 1 } else { 0 }]) == 0
-  Glider { id, news, threshold }
+  Glider { id, news, threshold, decision: none }
 }
 
 fn Glider.own_news(self) -> News { @news[@id] else panic("a glider always has news of itself") }
@@ -70,6 +71,7 @@ pub fn Glider.receive(edit self, message: Message) {
   }
 
   claim @threshold == ((old @threshold) else message.threshold)
+  claim @decision == old @decision
 
   wish = @own_news().wish
   for other, heard in message.news {
@@ -104,12 +106,20 @@ fn earned_level(id: Int, news: [News?]) -> Level {
 
 // What the glider does if the deadline is now.
 pub fn Glider.decide(self) -> Choice {
-  claim (result == :surface)
-    == (@threshold is some(needed)
-      and @level() >= needed
-      and every heard in @news { heard is some(known) and known.wish == :surface })
+  claim if @decision is some(made) {
+    result == made
+  } else {
+    (result == :surface)
+      == (@threshold is some(needed)
+        and @level() >= needed
+        and every heard in @news { heard is some(known) and known.wish == :surface })
+  }
 
+  if @decision is some(made) { return made }
   threshold = @threshold else return :stay
   all_are_willing = @news.all(heard => heard is some(known) and known.wish == :surface)
   if all_are_willing and @level() >= threshold { :surface } else { :stay }
 }
+
+// Decides now, for good. It goes on sending and hearing, so its level may still rise.
+pub fn Glider.decide_early(edit self) { @decision = @decide() }

@@ -54,3 +54,11 @@ test "stale news changes nothing" {
   fleet[0].receive(stale)
   expect fleet[0].message() == before
 }
+
+test "a glider that has decided early goes on hearing, but never changes its mind" {
+  var fleet = fleet_of([:surface, :surface], 1)
+  fleet[1].decide_early()
+  send(edit fleet, 0, 1)
+  expect fleet[1].level() == 1
+  expect fleet[1].decide() == :stay
+}

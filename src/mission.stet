@@ -4,12 +4,23 @@ import ./loss { Pattern, Transmission }
 
 pub type RoundLimit = Int where it >= 1
 
+// The glider `id` decides at the end of `round`, and not at the deadline.
+pub data Early { id: Size, round: RoundLimit }
+
 pub data Mission {
   wishes: List<Choice>,  // One for each glider, by id.
   round_limit: RoundLimit,
   ceiling: Threshold,  // The leader draws its threshold from 1 to this.
   losses: Pattern,
-} where wishes.size >= 2 and ceiling <= round_limit
+  early: Early? = none,
+}
+  where wishes.size >= 2 and ceiling <= round_limit,
+    early is not some(deep) or (deep.id < wishes.size and ceiling <= deep.round <= round_limit)
+
+// The round at whose end the glider `id` decides.
+pub spec fn Mission.decision_round(self, id: Int) -> Int {
+  if @early is some(early) and early.id == id { early.round } else { @round_limit }
+}
 
 // Whether the network delivers a message between the gliders with these ids. Rounds count from 1.
 pub fn Mission.delivers(self, sender: Size, receiver: Size, round: Int) -> Bool {

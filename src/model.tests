@@ -4,7 +4,7 @@ import random
 import ./forecast { Setting }
 import ./glider { Choice }
 import ./loss
-import ./mission { Mission }
+import ./mission { Early, Mission }
 
 pub fn mission_of(wishes: [Choice], round_limit: Int, outages: Str = "") -> Mission {
   losses = loss.Pattern(outages.words().map(text => loss.read_outage(text, wishes.size)))
@@ -17,9 +17,26 @@ pub data World {
   round_limit: Int,
   lost: List<(Int, Int, Int)>,
   chosen_ceiling: Int? = none,
+  early: Early? = none,
 }
 
-pub fn World.ceiling(self) -> Int { @chosen_ceiling else @round_limit }
+pub fn World.ceiling(self) -> Int { @chosen_ceiling else @early?.round else @round_limit }
+
+// The same world with one glider deciding early. A ceiling that's above its round is dropped.
+pub fn World.with_early(self, early: Early) -> World {
+  is_kept = @chosen_ceiling is some(ceiling) and ceiling <= early.round
+  World { ..self, early, chosen_ceiling: if is_kept { @chosen_ceiling } else { none } }
+}
+
+// This world, and then every way to have one of its gliders decide early.
+pub fn World.variants(self) -> List<World> {
+  var worlds: List<World> = [self]
+  for id in 0..@wishes.size {
+    for round in 1..=@round_limit { worlds.push(@with_early(Early { id, round })) }
+  }
+
+  worlds
+}
 
 pub fn all_messages(fleet_size: Int, round_limit: Int) -> List<(Int, Int, Int)> {
   var messages = List<(Int, Int, Int)>()
@@ -39,7 +56,11 @@ pub fn World.outages(self) -> List<Text> {
 }
 
 pub fn World.mission(self) -> Mission {
-  Mission { ..mission_of(@wishes, @round_limit, @outages().join(" ")), ceiling: @ceiling() }
+  Mission {
+    ..mission_of(@wishes, @round_limit, @outages().join(" ")),
+    ceiling: @ceiling(),
+    early: @early,
+  }
 }
 
 // Whether what `origin` knew after round `start` can have reached `target` after round `end`.
@@ -80,7 +101,10 @@ pub fn World.levels(self) -> List<List<Int>> {
 }
 
 pub fn World.decisions(self, threshold: Int) -> List<Choice> {
-  @levels()[@round_limit].map(level => {
+  history = @levels()
+  List.filled_by(@wishes.size, id => {
+    round = if @early is some(early) and early.id == id { early.round } else { @round_limit }
+    level = history[round][id]
     if level >= threshold and not @wishes.has(:stay) { Choice.surface } else { Choice.stay }
   })
 }

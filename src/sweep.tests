@@ -1,4 +1,4 @@
-import ./model { Recipe, mission_of }
+import ./model { Recipe, World, mission_of }
 
 fn splitting_thresholds(mission: Mission) -> List<Int> {
   try_every_threshold(mission)
@@ -18,10 +18,20 @@ test "the network can make any one threshold the bad one" {
 }
 
 test "every threshold's outcome matches the model" (recipe: Recipe) {
-  world = recipe.world()
-  expected = List.filled_by(world.ceiling(), at => {
-    Outcome { threshold: at + 1, decisions: world.decisions(at + 1) }
-  })
+  for world in recipe.world().variants() {
+    expected = List.filled_by(world.ceiling(), at => {
+      Outcome { threshold: at + 1, decisions: world.decisions(at + 1) }
+    })
 
-  expect try_every_threshold(world.mission()) == expected
+    expect try_every_threshold(world.mission()) == expected
+  }
+}
+
+test "no loss after its round changes the early glider's decision" (recipe: Recipe) {
+  for world in recipe.world().variants() {
+    early = world.early else continue
+    calm = World { ..world, lost: world.lost.filter(lost => lost.2 <= early.round) }
+    expect try_every_threshold(world.mission()).map(outcome => outcome.decisions[early.id])
+      == try_every_threshold(calm.mission()).map(outcome => outcome.decisions[early.id])
+  }
 }
