@@ -124,9 +124,17 @@ pub fn Dive.decisions(self) -> List<Choice> {
   @gliders.map(glider => glider.decide())
 }
 
-// A glider surfaces exactly if all are willing, and its level meets the threshold when it decides.
-pub spec fn surfaces(mission: Mission, threshold: Int, id: Int) -> Bool {
+// The usual test is that all are willing, and a glider's level meets the threshold when it decides.
+pub spec fn passes_usual_test(mission: Mission, threshold: Int, id: Int) -> Bool {
   mission.all_are_willing() and has_reached(mission, mission.decision_round(id), id, threshold)
+}
+
+// A glider surfaces exactly if it passes that, and no early glider was two or more levels short.
+pub spec fn surfaces(mission: Mission, threshold: Int, id: Int) -> Bool {
+  passes_usual_test(mission, threshold, id)
+    and if mission.early is some(early) {
+      has_reached(mission, early.round, early.id, threshold - 1)
+    }
 }
 
 pub spec fn are_decisions(decisions: [Choice], mission: Mission, threshold: Int) -> Bool {

@@ -16,7 +16,7 @@ expect final_levels(mission_of([:surface; 3], 5, "1:3:all 3:1:all")) == [2, 3, 2
 fn compare_with_model(world: World) {
   mission = world.mission()
   levels = world.levels()
-  for threshold in 1..=world.round_limit {
+  for threshold in 1..=(world.early?.round else world.round_limit) {
     var dive = Dive(mission, threshold)
     for round in 1..=world.round_limit {
       dive.play_round()
@@ -29,7 +29,7 @@ fn compare_with_model(world: World) {
 
 test "levels and decisions match the model" (recipe: Recipe) { compare_with_model(recipe.world()) }
 
-test "they match it for every loss pattern of a small fleet" {
+test "they match it for every loss pattern of a small fleet, with any early glider or none" {
   (fleet_size, round_limit) = each((2, 5), (3, 2))
   messages = all_messages(fleet_size, round_limit)
   for mask in 0..(1 << messages.size) {
@@ -38,6 +38,6 @@ test "they match it for every loss pattern of a small fleet" {
       if ((mask >> bit) & 1) == 1 { world.lost.push(message) }
     }
 
-    compare_with_model(world)
+    for variant in world.variants() { compare_with_model(variant) }
   }
 }

@@ -62,3 +62,19 @@ test "a glider that has decided early goes on hearing, but never changes its min
   expect fleet[1].level() == 1
   expect fleet[1].decide() == :stay
 }
+
+test "a glider stays if it hears, by any route, that the early one was two or more levels short" {
+  (threshold, expected) = each((1, Choice.surface), (2, Choice.stay), (3, Choice.stay))
+  var fleet = fleet_of([:surface; 3], threshold)
+  fleet[2].decide_early()
+
+  // Glider 1 only ever hears from glider 2.
+  for _ in 0..4 {
+    for (sender, receiver) in [(0, 1), (1, 2), (2, 1), (1, 0)] {
+      send(edit fleet, sender, receiver)
+    }
+  }
+
+  expect fleet.all(glider => glider.level() >= 3)
+  expect fleet.map(glider => glider.decide()) == [expected, expected, :stay]
+}

@@ -1,3 +1,4 @@
+import ./mission { Early }
 import ./model { Recipe, World, mission_of }
 
 fn splitting_thresholds(mission: Mission) -> List<Int> {
@@ -15,6 +16,17 @@ test "the network can make any one threshold the bad one" {
   round = each(1..=6)
   mission = mission_of([:surface; 3], 6, "1:2:{round} all:all:{round + 1}-")
   expect splitting_thresholds(mission) == [round]
+}
+
+// Glider 2 decides at level 0, and then both climb to level 4.
+test "catching up after the early glider has decided adds no splits" {
+  mission = mission_of([:surface; 2], 8, "all:all:1-4")
+  early = Early { id: 1, round: 4 }
+  expect splitting_thresholds(Mission { ..mission, ceiling: 4, early }) == [1]
+}
+
+test "at most one threshold splits the fleet, whoever decides early" (recipe: Recipe) {
+  for world in recipe.world().variants() { expect splitting_thresholds(world.mission()).size <= 1 }
 }
 
 test "every threshold's outcome matches the model" (recipe: Recipe) {
