@@ -40,7 +40,8 @@ fn parse_span(text: Str) -> Span? {
   if first <= last { Span { first, last } } else { none }
 }
 
-fn parse_number(text: Str) -> Int? {
+// Reads a glider's number or a round's.
+pub fn parse_number(text: Str) -> Int? {
   number = try text.parse_digits(10)
   if number >= 1 { Int.of(number) } else { none }
 }

@@ -6,7 +6,7 @@ import ./dive { Dive }
 import ./forecast { Forecast }
 import ./glider { Choice, Threshold }
 import ./loss { Outage, Transmission }
-import ./mission { Mission, RoundLimit }
+import ./mission { Early, Mission, RoundLimit }
 import ./outage_tree { any_covers }
 import ./plan { Goal, Search }
 import ./report
@@ -15,8 +15,8 @@ import ./sweep
 // Simulates underwater gliders that try to surface together, over links that may lose anything.
 // Give one wish for each glider. They're numbered from 1, and glider 1 draws the threshold.
 type Command =
-  | sweep(MissionOptions)  // try every threshold, and print the exact chances
-  | dive(DiveOptions)      // follow one dive, round by round
+  | sweep(SweepOptions)  // try every threshold, and print the exact chances
+  | dive(DiveOptions)    // follow one dive, round by round
   // find the highest ceiling that meets a goal, or with --ceiling the shortest deadline
   | plan(PlanOptions)
 
@@ -31,13 +31,26 @@ data MissionOptions {
   loss_file: cli.FileOrDash?,
 } where (ceiling else rounds) <= rounds, "--ceiling is above --rounds"
 
-data DiveOptions {
+data SweepOptions {
   mission: MissionOptions,
+  early: Early?,  // this glider decides after this round, and the ceiling is at most that round
+}
+  where early is not some(deep) or deep.id < mission.wishes.size,
+    "--early names a glider that isn't in the fleet",
+    early is not some(deep) or deep.round <= mission.rounds, "--early names a round after --rounds",
+    early is not some(deep) or (mission.ceiling else deep.round) <= deep.round,
+    "--ceiling is above the round of --early"
+
+// A dive plays one of a sweep's thresholds.
+data DiveOptions {
+  sweep: SweepOptions,
   threshold: Threshold?,  // use this threshold, and don't draw one at random
 }
-  where threshold is not some(chosen) or mission.ceiling is not some(ceiling) or chosen <= ceiling,
+  where threshold is not some(chosen) or chosen <= (sweep.mission.ceiling else chosen),
     "--threshold is above --ceiling",
-    threshold is not some(chosen) or chosen <= mission.rounds, "--threshold is above --rounds"
+    threshold is not some(chosen) or chosen <= (sweep.early?.round else chosen),
+    "--threshold is above the ceiling, which is the round of --early",
+    threshold is not some(chosen) or chosen <= sweep.mission.rounds, "--threshold is above --rounds"
 
 data PlanOptions {
   mission: MissionOptions,
@@ -55,6 +68,7 @@ fn reads_stdin_at_most_once(records: [cli.FileOrDash], loss_file: cli.FileOrDash
 fn is_stdin(file: cli.FileOrDash) -> Bool { file.text() is "-" | "/dev/stdin" | "/dev/fd/0" }
 
 Command is cli.Cli
+SweepOptions is cli.Cli { early as "--early GLIDER:ROUND" }
 DiveOptions is cli.Cli { threshold as "-t --threshold N" }
 PlanOptions is cli.Cli { goal as "--goal P", records as "--record FILE" }
 
@@ -68,8 +82,8 @@ MissionOptions is cli.Cli {
 
 type BadInput { message: Text }
 
-fn read_mission(options: MissionOptions) -> Mission {
-  claim if succeeds { has_options(result, options) }
+fn read_mission(options: MissionOptions, early: Early?) -> Mission {
+  claim if succeeds { has_options(result, options, early) }
 
   claim if succeeds and options.loss_file is some(file) {
     any read_lines(opened) returned _ { identical(opened, file) }
@@ -88,12 +102,12 @@ fn read_mission(options: MissionOptions) -> Mission {
     }
   }
 
-  build_mission(options, read_outages(options))
+  build_mission(options, read_outages(options), early)
 }
 
 // `common` has the outages that are added to every record.
 fn read_record(file: cli.FileOrDash, options: MissionOptions, common: [Outage]) -> Mission {
-  claim if succeeds { has_options(result, options) }
+  claim if succeeds { has_options(result, options, none) }
   claim before read_lines(opened) { identical(opened, file) }
 
   // A message between two gliders is delivered unless `common` or a line of this record covers it.
@@ -113,12 +127,13 @@ fn read_record(file: cli.FileOrDash, options: MissionOptions, common: [Outage]) 
   build_mission(options, outages)
 }
 
-fn build_mission(options: MissionOptions, outages: [Outage]) -> Mission {
+fn build_mission(options: MissionOptions, outages: [Outage], early: Early? = none) -> Mission {
   Mission {
     wishes: options.wishes,
     round_limit: options.rounds,
-    ceiling: options.ceiling else options.rounds,
+    ceiling: options.ceiling else early?.round else options.rounds,
     losses: loss.Pattern(outages),
+    early,
   }
 }
 
@@ -150,10 +165,11 @@ fn add_file(edit outages: List<Outage>, file: cli.FileOrDash, options: MissionOp
   }
 }
 
-spec fn has_options(mission: Mission, options: MissionOptions) -> Bool {
+spec fn has_options(mission: Mission, options: MissionOptions, early: Early?) -> Bool {
   mission.wishes == options.wishes
     and mission.round_limit == options.rounds
-    and mission.ceiling == (options.ceiling else options.rounds)
+    and mission.ceiling == (options.ceiling else early?.round else options.rounds)
+    and mission.early == early
 }
 
 spec fn is_between_gliders(sent: Transmission, options: MissionOptions) -> Bool {
@@ -224,19 +240,20 @@ fn run() {
   }
 }
 
-fn run_sweep(options: MissionOptions) {
+fn run_sweep(options: SweepOptions) {
   // The chances that are printed are the exact ones for this mission, and that of disagreement is
   // at most one in the ceiling.
   claim if succeeds {
-    any read_mission(given) returned mission {
-      identical(given, options)
+    any read_mission(given, early) returned mission {
+      identical(given, options.mission)
+        and early == options.early
         and io.printed() is some(output)
         and report.gives_exact_chances(output, mission)
         and sweep.split_count(mission) <= 1
     }
   }
 
-  mission = read_mission(options)
+  mission = read_mission(options.mission, options.early)
   io.write_stdout(report.describe_sweep(mission, sweep.try_every_threshold(mission)))
 }
 
@@ -249,7 +266,11 @@ fn run_dive(options: DiveOptions) {
     } else {
       Random.below.calls.size == 1
         and any Random.below(limit) returned drawn {
-          limit == (options.mission.ceiling else options.mission.rounds) and played == drawn + 1
+          limit
+              == (options.sweep.mission.ceiling
+                else options.sweep.early?.round
+                else options.sweep.mission.rounds)
+            and played == drawn + 1
         }
     }
   }
@@ -257,12 +278,14 @@ fn run_dive(options: DiveOptions) {
   // The one dive is of the mission that was asked for.
   claim if succeeds { Dive.new.calls.size == 1 }
   claim before Dive.new(played, _) {
-    any read_mission(given) returned mission {
-      identical(given, options.mission) and identical(played, mission)
+    any read_mission(given, early) returned mission {
+      identical(given, options.sweep.mission)
+        and early == options.sweep.early
+        and identical(played, mission)
     }
   }
 
-  mission = read_mission(options.mission)
+  mission = read_mission(options.sweep.mission, options.sweep.early)
   print_dive(mission, options.threshold else (1 + Random.below(mission.ceiling)))
 }
 
@@ -336,7 +359,7 @@ fn run_plan(options: PlanOptions) {
 }
 
 spec fn is_best_for(forecast: Forecast, mission: Mission, options: PlanOptions) -> Bool {
-  has_options(mission, options.mission)
+  has_options(mission, options.mission, none)
     and plan.is_best_forecast(
       forecast,
       mission,

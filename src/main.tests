@@ -214,13 +214,18 @@ fn compare_dive_with_model(request: Request, threshold: Int) {
     rounds.push("round {number}  levels {columns}  lost {losses}")
   }
 
+  var heading = "glider 1 holds threshold {threshold}, out of 1-{world.ceiling()}"
+  if world.early is some(early) {
+    heading.add("\nglider {early.id + 1} decides after round {early.round}")
+  }
+
   with_tool(() => {
     result = run_command("dive -t {threshold} {request.arguments()}")
     expect result.exit_code == 0 and result.stderr == ""
 
     sections = result.stdout.split_text("\n\n").list()
     expect sections.size == 3
-    expect sections[0] == "glider 1 holds threshold {threshold}, out of 1-{world.ceiling()}"
+    expect sections[0] == heading
     expect sections[1] == rounds.join("\n")
     expect read_table(sections[2]) == [model_row(world, threshold)]
   })
@@ -295,11 +300,183 @@ test "a dive plays all its rounds, whatever the ceiling" with scenarios {
 }
 
 test "the leader draws each threshold from 1 to the ceiling, and no other" with scenarios {
-  command = each("dive -r 3 stay stay", "dive -r 5 --ceiling 3 stay stay")
+  command = each(
+    "dive -r 3 stay stay",
+    "dive -r 5 --ceiling 3 stay stay",
+    "dive -r 5 --early 2:3 stay stay",
+  )
   with_tool(() => {
     var drawn = Set<Text>()
     for _ in 0..100 { drawn.add(run_command(command).stdout) }
     expect drawn == Set.of([1, 2, 3].map(chosen => run_command("{command} -t {chosen}").stdout))
+  })
+}
+
+test "a willing fleet surfaces with an early glider, whose round is the ceiling" with scenarios {
+  (options, lost) = each(("--early 3:4", 0), ("--early 1:4 --lose all:3:4-5", 4))
+  expected = """
+    3 gliders, 6 rounds, {lost} of 36 messages lost
+
+    threshold  outcome      surface  stay
+    1-4        all surface  1 2 3    -
+
+    chance that all surface: 4/4
+    chance of disagreement: 0/4
+    """
+  with_tool(() => {
+    expect run_command("sweep --rounds 6 {options} surface surface surface") == printed(expected)
+  })
+}
+
+test "a sweep shows the decision that the early glider made at its round" with scenarios {
+  expected = """
+    2 gliders, 6 rounds, 4 of 12 messages lost
+
+    threshold  outcome      surface  stay
+    1-2        all surface  1 2      -
+    3          SPLIT        1        2
+    4          all stay     -        1 2
+
+    chance that all surface: 2/4
+    chance of disagreement: 1/4
+    """
+  with_tool(() => {
+    expect run_command("sweep --rounds 6 --early 2:4 --lose 1:2:3-4 --lose 2:1:5- surface surface")
+      == printed(expected)
+  })
+}
+
+test "so does a dive, though that glider's level goes on rising" with scenarios {
+  expected = """
+    glider 1 holds threshold 3, out of 1-4
+    glider 2 decides after round 4
+
+    round 1  levels 1 1  lost -
+    round 2  levels 2 2  lost -
+    round 3  levels 3 2  lost 1:2
+    round 4  levels 3 2  lost 1:2
+    round 5  levels 3 4  lost 2:1
+    round 6  levels 3 4  lost 2:1
+
+    threshold  outcome  surface  stay
+    3          SPLIT    1        2
+    """
+  command = "dive --rounds 6 --early 2:4 --threshold 3 --lose 1:2:3-4 --lose 2:1:5-"
+  with_tool(() => {
+    expect run_command("{command} surface surface") == printed(expected)
+  })
+}
+
+test "a ceiling may be below the early glider's round" with scenarios {
+  expected = """
+    3 gliders, 5 rounds, 0 of 30 messages lost
+
+    threshold  outcome   surface  stay
+    1-2        all stay  -        1 2 3
+
+    chance that all surface: 0/2
+    chance of disagreement: 0/2
+    """
+  with_tool(() => {
+    expect run_command("sweep --rounds 5 --early 1:3 --ceiling 2 surface stay surface")
+      == printed(expected)
+  })
+}
+
+test "one threshold splits the fleet, however far the others get after the early glider"
+    with scenarios {
+  expected = """
+    3 gliders, 8 rounds, 6 of 48 messages lost
+
+    threshold  outcome      surface  stay
+    1-2        all surface  1 2 3    -
+    3          SPLIT        1 2      3
+    4-5        all stay     -        1 2 3
+
+    chance that all surface: 2/5
+    chance of disagreement: 1/5
+    """
+  with_tool(() => {
+    expect run_command("sweep --rounds 8 --early 3:5 --lose all:3:3-5 surface surface surface")
+      == printed(expected)
+  })
+}
+
+test "a sweep and a dive with an early glider match the model" (
+  fleet_size: FleetSize,
+  round_limit: DozenRounds,
+  seed: Int,
+) with scenarios {
+  request = draw_request(fleet_size, round_limit, seed).with_early(seed +% 1)
+  if each(true, false) {
+    compare_sweep_with_model(request)
+  } else {
+    compare_dive_with_model(request, 1 + seed.floor_mod(request.world.ceiling()))
+  }
+}
+
+test "--early takes one glider of the fleet and one round of the mission, once" with scenarios {
+  command = "{each("sweep", "dive")} --rounds 6 surface surface surface --early"
+  with_tool(() => {
+    for early in ["1:1", "3:6", "03:06"] { expect run_command("{command} {early}").exit_code == 0 }
+
+    expect run_command("{command} 4:3")
+      == refused("--early names a glider that isn't in the fleet (see --help)")
+    expect run_command("{command} 2:7")
+      == refused("--early names a round after --rounds (see --help)")
+    expect run_command("{command} 2:4 --early 2:4")
+      == refused("--early was given twice (see --help)")
+
+    huge = "99999999999999999999"
+    for early in [
+      "",
+      "2",
+      "2:",
+      ":4",
+      "2:4:1",
+      "0:4",
+      "2:0",
+      "-1:4",
+      "2:-4",
+      "+2:4",
+      "2:4.0",
+      "1-2:4",
+      "2-2:4",
+      "2:3-4",
+      "2:4-",
+      "all:4",
+      "2:all",
+      "{huge}:4",
+      "2:{huge}",
+      "{Int.max_value()}:4",
+    ] {
+      result = run_command("{command} {early}")
+      expect result.exit_code == 2 and result.stdout == "" and result.stderr.contains("--early")
+    }
+  })
+}
+
+test "neither the ceiling nor the threshold may be above the early glider's round" with scenarios {
+  mission = "--rounds 6 --early 2:4 surface surface"
+  with_tool(() => {
+    for command in ["sweep", "dive"] {
+      expect run_command("{command} {mission} --ceiling 4").exit_code == 0
+      expect run_command("{command} {mission} --ceiling 5")
+        == refused("--ceiling is above the round of --early (see --help)")
+    }
+
+    expect run_command("dive {mission} -t 4").exit_code == 0
+    expect run_command("dive {mission} -t 5")
+      == refused("--threshold is above the ceiling, which is the round of --early (see --help)")
+    expect run_command("dive {mission} --ceiling 3 -t 4")
+      == refused("--threshold is above --ceiling (see --help)")
+  })
+}
+
+test "a plan doesn't take --early" with scenarios {
+  with_tool(() => {
+    expect run_command("plan --rounds 6 --goal 90 --early 2:4 surface surface surface")
+      == refused("unknown option --early (see --help)")
   })
 }
 

@@ -1,11 +1,25 @@
 // All that's fixed before the leader draws its threshold.
 import ./glider { Choice, Threshold }
-import ./loss { Pattern, Transmission }
+import ./loss { Pattern, Transmission, parse_number }
 
 pub type RoundLimit = Int where it >= 1
 
 // The glider `id` decides at the end of `round`, and not at the deadline.
 pub data Early { id: Size, round: RoundLimit }
+
+// Users write it as GLIDER:ROUND, with the glider's number and not its id.
+pub Early is Shown {
+  fn text(self) -> Text { "{@id + 1}:{@round}" }
+}
+
+pub Early is FromText {
+  misfit = "must be GLIDER:ROUND, each a single number counting from 1"
+
+  fn read(text: Str) -> Early? {
+    [glider, round] = text.split(':').list() else return none
+    Early { id: try Size.of(try parse_number(glider) - 1), round: try parse_number(round) }
+  }
+}
 
 pub data Mission {
   wishes: List<Choice>,  // One for each glider, by id.

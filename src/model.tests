@@ -174,7 +174,15 @@ pub data Request { world: World, outages: List<Text> }
 pub fn Request.arguments(self) -> Text {
   var words = @world.wishes.map(wish => "{wish.name}") + @outages.map(outage => "-l {outage}")
   if @world.chosen_ceiling is some(ceiling) { words.push("--ceiling {ceiling}") }
+  if @world.early is some(early) { words.push("--early {early.id + 1}:{early.round}") }
   "-r {@world.round_limit} {words.join(" ")}"
+}
+
+// The same request, with some glider deciding at some round.
+pub fn Request.with_early(self, seed: Int) -> Request {
+  var rng = random.new(seed)
+  early = Early { id: rng.below(@world.wishes.size), round: 1 + rng.below(@world.round_limit) }
+  Request { ..self, world: @world.with_early(early) }
 }
 
 // It names each lost message separately.

@@ -91,7 +91,12 @@ fn describe_advice(advice: Setting?) -> Text {
 
 // Plays one dive, and passes `write` each round as it happens, so a long one takes no more memory.
 pub fn narrate_dive<E>(mission: Mission, threshold: Threshold, write: fn(Str) fails E) {
-  write("glider 1 holds threshold {threshold}, out of 1-{mission.ceiling}\n\n")
+  write("glider 1 holds threshold {threshold}, out of 1-{mission.ceiling}\n")
+  if mission.early is some(early) {
+    write("glider {early.id + 1} decides after round {early.round}\n")
+  }
+
+  write("\n")
 
   var dive = Dive(mission, threshold)
   while not dive.is_over() {
