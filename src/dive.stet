@@ -55,24 +55,34 @@ pub fn Dive.play_round(edit self) {
     and identical(@mission, old @mission)
 
   messages = @gliders.map(glider => glider.message())
-  @gliders = List.filled_by(@gliders.size, id => @after_listening(id, messages))
+  for edit glider in @gliders { listen(edit glider, messages, @mission, @round, @threshold) }
   @round += 1
   if @mission.early is some(early) and early.round == @round { @gliders[early.id].decide_early() }
 }
 
-// Returns the glider `id` as it is once the next round's messages have reached it or been lost.
-fn Dive.after_listening(self, id: Int, messages: [Message]) -> Glider {
-  require 0 <= id < @gliders.size, not @is_over()
-  proved require messages.size == @gliders.size
+// Gives a glider those of the messages that the network delivers. They were sent after `round`.
+fn listen(
+  edit glider: Glider,
+  messages: [Message],
+  mission: Mission,
+  round: Int,
+  drawn: Threshold,
+) {
+  require 0 <= round < mission.round_limit
+  proved require messages.size == mission.wishes.size
   proved require every sender, message in messages {
-    message.news == @gliders[sender].news and message.threshold == @gliders[sender].threshold
+    is_current(message.news, mission, round, sender)
+      and is_true(message.news, message.threshold, mission, drawn)
   }
 
-  claim result.id == id
-  claim is_current(result.news, @mission, @round + 1, id)
-  claim is_true(result.news, result.threshold, @mission, @threshold)
+  proved require is_current(glider.news, mission, round, glider.id)
+  proved require is_true(glider.news, glider.threshold, mission, drawn)
 
-  var glider = @gliders[id]
+  claim glider.id == old glider.id
+  claim is_current(glider.news, mission, round + 1, glider.id)
+  claim is_true(glider.news, glider.threshold, mission, drawn)
+
+  id = glider.id
   for sender, message in messages {
     // Of each other glider, it knows what it knew before, and what the senders heard so far knew.
     invariant every other in 0..messages.size {
@@ -80,17 +90,15 @@ fn Dive.after_listening(self, id: Int, messages: [Message]) -> Glider {
         other == id
           or level < 0
           or (level < support(glider.news[other]))
-            == (knows(@mission, @round, id, other, level) or any source in 0..sender {
-              @mission.delivers(source, id, @round + 1)
-                and knows(@mission, @round, source, other, level)
+            == (knows(mission, round, id, other, level) or any source in 0..sender {
+              mission.delivers(source, id, round + 1)
+                and knows(mission, round, source, other, level)
             })
       }
     }
 
-    if @mission.delivers(sender, id, @round + 1) { glider.receive(message) }
+    if mission.delivers(sender, id, round + 1) { glider.receive(message) }
   }
-
-  glider
 }
 
 pub fn Dive.levels(self) -> List<Level> {
