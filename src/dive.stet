@@ -1,6 +1,8 @@
 // One run of a mission, with one threshold, over the simulated network.
 import ./glider { Choice, Glider, Level, Message, News, Threshold, leader, support }
-import ./knowledge { has_reached, knows, nobody_lags_by_two }
+import ./knowledge {
+  has_reached, knowledge_is_true, knows, lower_levels_are_known, nobody_lags_by_two,
+}
 import ./mission { Mission }
 
 pub type Dive {
@@ -13,6 +15,8 @@ pub type Dive {
   claim every id, glider in @gliders { glider.id == id }
   claim every id, glider in @gliders { is_current(glider.news, @mission, @round, id) }
   claim every glider in @gliders { is_true(glider.news, glider.threshold, @mission, @threshold) }
+  claim every glider in @gliders { is_told(glider.news, glider.early_level, @mission, @round) }
+  claim every glider in @gliders { is_decided(glider, @mission, @round, @threshold) }
 
 // Whether `news` holds just the levels that the glider `id` can know of after `round` rounds.
 pub spec fn is_current(news: [News?], mission: Mission, round: Int, id: Int) -> Bool {
@@ -31,6 +35,34 @@ pub spec fn is_true(news: [News?], heard: Threshold?, mission: Mission, drawn: T
       if news[other] is some(known) { known.wish == mission.wishes[other] }
     })
     and if news[leader] is none { heard is none } else { heard == drawn }
+}
+
+// Whether `heard` is the level at which the early glider decided, and came along with any news of a
+// higher one.
+pub spec fn is_told(news: [News?], heard: Level?, mission: Mission, round: Int) -> Bool {
+  if mission.early is some(early) and round >= early.round {
+    news.size == mission.wishes.size and every level: Int {
+      level < 0
+        or if heard is some(decided_at) {
+          has_reached(mission, early.round, early.id, level) == (level <= decided_at)
+        } else {
+          level >= support(news[early.id]) or has_reached(mission, early.round, early.id, level)
+        }
+    }
+  } else {
+    heard is none
+  }
+}
+
+// Whether the glider holds its true decision if it's early and its round is over, and else none.
+pub spec fn is_decided(glider: Glider, mission: Mission, round: Int, drawn: Threshold) -> Bool {
+  if mission.early is some(early) and early.id == glider.id and round >= early.round {
+    glider.early_level is not none
+      and glider.decision is some(made)
+      and (made == :surface) == surfaces(mission, drawn, glider.id)
+  } else {
+    glider.decision is none
+  }
 }
 
 pub fn Dive.new(mission: Mission, threshold: Threshold) -> Dive {
@@ -57,7 +89,19 @@ pub fn Dive.play_round(edit self) {
   messages = @gliders.map(glider => glider.message())
   for edit glider in @gliders { listen(edit glider, messages, @mission, @round, @threshold) }
   @round += 1
-  if @mission.early is some(early) and early.round == @round { @gliders[early.id].decide_early() }
+  if @mission.early is some(early) and early.round == @round {
+    prove every id in 0..@gliders.size {
+      every level: Int {
+        if knows(@mission, @round, id, early.id, level) {
+          has_reached(@mission, @round, early.id, level)
+        }
+      }
+    } by {
+      knowledge_is_true(@mission, @round, id, early.id, level)
+    }
+
+    @gliders[early.id].decide_early()
+  }
 }
 
 // Gives a glider those of the messages that the network delivers. They were sent after `round`.
@@ -73,14 +117,19 @@ fn listen(
   proved require every sender, message in messages {
     is_current(message.news, mission, round, sender)
       and is_true(message.news, message.threshold, mission, drawn)
+      and is_told(message.news, message.early_level, mission, round)
   }
 
   proved require is_current(glider.news, mission, round, glider.id)
   proved require is_true(glider.news, glider.threshold, mission, drawn)
+  proved require is_told(glider.news, glider.early_level, mission, round)
+  proved require is_decided(glider, mission, round, drawn)
 
   claim glider.id == old glider.id
   claim is_current(glider.news, mission, round + 1, glider.id)
   claim is_true(glider.news, glider.threshold, mission, drawn)
+  claim is_told(glider.news, glider.early_level, mission, round)
+  claim is_decided(glider, mission, round, drawn)
 
   id = glider.id
   for sender, message in messages {
@@ -122,11 +171,15 @@ pub fn Dive.decisions(self) -> List<Choice> {
 
   claim are_decisions(result, @mission, @threshold)
 
-  // No glider surfaces unless all are willing, and chains of delivered messages have told it so.
+  // No glider surfaces unless all are willing, and chains of delivered messages have told it so
+  // by the time that it decides.
   claim every id, decision in result {
-    decision == :stay or every other, wish in @mission.wishes {
-      wish == :surface and knows(@mission, @round, id, other, 0)
+    every other, wish in @mission.wishes {
+      decision == :stay
+        or (wish == :surface and knows(@mission, @mission.decision_round(id), id, other, 0))
     }
+  } by {
+    lower_levels_are_known(@mission, @mission.decision_round(id), id, other, @threshold - 1, 0)
   }
 
   @gliders.map(glider => glider.decide())

@@ -27,7 +27,7 @@ pub spec fn has_reached(mission: Mission, round: Int, id: Int, level: Int) -> Bo
 }
 
 // What a glider knows of another's level is so.
-proof fn knowledge_is_true(mission: Mission, round: Int, id: Int, other: Int, level: Int) {
+pub proof fn knowledge_is_true(mission: Mission, round: Int, id: Int, other: Int, level: Int) {
   require knows(mission, round, id, other, level)
 
   claim has_reached(mission, round, other, level)
@@ -44,7 +44,7 @@ proof fn knowledge_is_true(mission: Mission, round: Int, id: Int, other: Int, le
   }
 }
 
-proof fn lower_levels_are_known(
+pub proof fn lower_levels_are_known(
   mission: Mission,
   round: Int,
   id: Int,

@@ -2,7 +2,9 @@
 // fraction that end in some way is the exact chance of that ending.
 import ./dive { Dive, are_decisions, surfaces }
 import ./glider { Choice, Threshold }
-import ./knowledge { nobody_lags_by_two, perfect_links_raise_levels }
+import ./knowledge {
+  levels_never_fall, lower_levels_are_reached, nobody_lags_by_two, perfect_links_raise_levels,
+}
 import ./mission { Mission }
 
 // How one dive ended.
@@ -64,6 +66,7 @@ pub fn try_every_threshold(mission: Mission) -> List<Outcome> {
     every outcome in result { not outcome.decisions.has(:stay) }
   } by {
     perfect_links_raise_levels(mission, mission.round_limit)
+    if mission.early is some(early) { perfect_links_raise_levels(mission, early.round) }
   }
 
   var outcomes = List<Outcome>()
@@ -97,6 +100,14 @@ proof fn all_surface_below_a_split(mission: Mission, lower: Outcome, higher: Out
   claim not (lower.decisions.has(:stay) and higher.decisions.has(:surface))
 
   if higher.decisions.find(:surface) is some(id) and lower.decisions.find(:stay) is some(other) {
-    nobody_lags_by_two(mission, mission.round_limit, id, higher.threshold, other, lower.threshold)
+    round = mission.decision_round(id)
+    nobody_lags_by_two(mission, round, id, higher.threshold, other, lower.threshold)
+    levels_never_fall(mission, round, mission.round_limit, other, lower.threshold)
+
+    // The early glider decided at most one level short of the higher threshold.
+    if mission.early is some(early) {
+      lower_levels_are_reached(mission, early.round, higher.threshold - 1, lower.threshold)
+      lower_levels_are_reached(mission, early.round, higher.threshold - 1, lower.threshold - 1)
+    }
   }
 }
