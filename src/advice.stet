@@ -90,7 +90,7 @@ proof fn caution_still_serves(mission: Mission, goal: Goal, setting: Setting, ca
   lowest_thresholds_raise_fleet(before, setting.ceiling)
   lowest_thresholds_raise_fleet(after, cautious.ceiling)
   prove every id in 0..mission.wishes.size { surfaces(after, kept, id) } by {
-    knowledge_ignores_the_setting(before, after, setting.round_limit, id, id, kept)
+    knowledge_ignores_the_future(before, after, setting.round_limit, id, id, kept)
     levels_never_fall(after, setting.round_limit, cautious.round_limit, id, kept)
   }
 }

@@ -1,9 +1,10 @@
 // One run of a mission, with one threshold, over the simulated network.
 import ./glider { Choice, Glider, Level, Message, News, Threshold, leader, support }
 import ./knowledge {
-  has_reached, knowledge_is_true, knows, lower_levels_are_known, nobody_lags_by_two,
+  has_reached, knowledge_ignores_the_future, knowledge_is_true, knows, lower_levels_are_known,
+  lower_levels_are_reached, nobody_lags_by_two,
 }
-import ./mission { Mission }
+import ./mission { Early, Mission }
 
 pub type Dive {
   pub readonly mission: read Mission,
@@ -201,5 +202,35 @@ pub spec fn surfaces(mission: Mission, threshold: Int, id: Int) -> Bool {
 pub spec fn are_decisions(decisions: [Choice], mission: Mission, threshold: Int) -> Bool {
   decisions.size == mission.wishes.size and every id, decision in decisions {
     (decision == :surface) == surfaces(mission, threshold, id)
+  }
+}
+
+// Nothing that happens after its round changes the early glider's decision, which is the usual
+// test.
+pub proof fn early_decision_is_final(a: Mission, b: Mission, early: Early, threshold: Threshold) {
+  require a.early == early, b.early == early, a.wishes == b.wishes, a.delivers_like(b, early.round)
+
+  claim surfaces(a, threshold, early.id) == surfaces(b, threshold, early.id)
+  claim surfaces(a, threshold, early.id) == passes_usual_test(a, threshold, early.id)
+
+  knowledge_ignores_the_future(a, b, early.round, early.id, early.id, threshold)
+  lower_levels_are_reached(a, early.round, threshold, threshold - 1)
+  lower_levels_are_reached(b, early.round, threshold, threshold - 1)
+}
+
+// A glider that passes the usual test only stays if, by that test alone, both this threshold and
+// the one below it would part it from the early glider.
+pub proof fn only_a_second_split_is_prevented(mission: Mission, threshold: Threshold, id: Int) {
+  require passes_usual_test(mission, threshold, id), not surfaces(mission, threshold, id)
+
+  claim mission.early is some(early)
+    and threshold >= 2
+    and every tried in threshold - 1..=threshold {
+      passes_usual_test(mission, tried, id) and not passes_usual_test(mission, tried, early.id)
+    }
+
+  lower_levels_are_reached(mission, mission.decision_round(id), threshold, threshold - 1)
+  if mission.early is some(early) {
+    lower_levels_are_reached(mission, early.round, threshold, threshold - 1)
   }
 }

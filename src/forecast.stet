@@ -2,7 +2,7 @@
 // the ceiling or the deadline, so one dive shows how every setting would end.
 import ./dive { Dive }
 import ./glider { Level, Threshold }
-import ./knowledge { has_reached, knowledge_ignores_the_setting, lower_levels_are_reached }
+import ./knowledge { has_reached, knowledge_ignores_the_future, lower_levels_are_reached }
 import ./mission { Mission, RoundLimit }
 import ./sweep { raises_fleet, split_count, splits_fleet, surface_count }
 
@@ -117,7 +117,7 @@ proof fn reach_decides(reach: Reach, mission: Mission, setting: Setting, thresho
     has_reached(changed, reach.round, id, threshold)
       == has_reached(mission, reach.round, id, threshold)
   } by {
-    knowledge_ignores_the_setting(changed, mission, reach.round, id, id, threshold)
+    knowledge_ignores_the_future(changed, mission, reach.round, id, id, threshold)
   }
 
   lower_levels_are_reached(mission, reach.round, reach.all_surface, threshold)

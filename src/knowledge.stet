@@ -120,9 +120,9 @@ pub proof fn perfect_links_raise_levels(mission: Mission, round: Int) {
   if round > 0 { perfect_links_raise_levels(mission, round - 1) }
 }
 
-// What's known after a round is the same under any deadline that allows that round, and any
-// ceiling.
-pub proof fn knowledge_ignores_the_setting(
+// What's known after a round depends only on the messages delivered so far. So it's the same under
+// any later losses, any deadline that allows that round, and any ceiling.
+pub proof fn knowledge_ignores_the_future(
   a: Mission,
   b: Mission,
   round: Int,
@@ -130,7 +130,7 @@ pub proof fn knowledge_ignores_the_setting(
   other: Int,
   level: Int,
 ) {
-  require a.wishes == b.wishes, identical(a.losses, b.losses)
+  require a.wishes == b.wishes, a.delivers_like(b, round)
   require round <= a.round_limit, round <= b.round_limit
 
   claim knows(a, round, id, other, level) == knows(b, round, id, other, level)
@@ -143,13 +143,13 @@ pub proof fn knowledge_ignores_the_setting(
         knows(a, round, id, peer, level - 1) == knows(b, round, id, peer, level - 1)
       }
     } by {
-      knowledge_ignores_the_setting(a, b, round, id, peer, level - 1)
+      knowledge_ignores_the_future(a, b, round, id, peer, level - 1)
     }
   } else if round > 0 {
     prove every source in 0..a.wishes.size {
       knows(a, round - 1, source, other, level) == knows(b, round - 1, source, other, level)
     } by {
-      knowledge_ignores_the_setting(a, b, round - 1, source, other, level)
+      knowledge_ignores_the_future(a, b, round - 1, source, other, level)
     }
   }
 }

@@ -42,6 +42,17 @@ pub fn Mission.delivers(self, sender: Size, receiver: Size, round: Int) -> Bool 
     and not @losses.loses(Transmission { sender: sender + 1, receiver: receiver + 1, round })
 }
 
+// Whether the two networks deliver the same messages in the rounds up to `last`.
+pub spec fn Mission.delivers_like(self, other: Mission, last: Int) -> Bool {
+  every round in 1..=min(last, @round_limit) {
+    every sender in 0..@wishes.size {
+      every receiver in 0..@wishes.size {
+        @delivers(sender, receiver, round) == other.delivers(sender, receiver, round)
+      }
+    }
+  }
+}
+
 pub spec fn Mission.loses_nothing(self) -> Bool {
   every round in 1..=@round_limit {
     every sender in 0..@wishes.size {

@@ -2,7 +2,7 @@
 import ./dive { Dive, surfaces }
 import ./forecast { Forecast, Reach, Setting, with_setting }
 import ./glider { Threshold }
-import ./knowledge { knowledge_ignores_the_setting, levels_never_fall, lower_levels_are_reached }
+import ./knowledge { knowledge_ignores_the_future, levels_never_fall, lower_levels_are_reached }
 import ./mission { Mission }
 import ./sweep { raises_fleet, surface_count }
 
