@@ -36,3 +36,9 @@ expect_line '1-400  *all surface .*'
   printf 'round %4d  levels 1500 1500  lost 1:2 2:1\n' $(seq 1501 2000)
   printf '\nthreshold  outcome      surface  stay\n1500       all surface  1 2      -\n'
 } | diff - out
+
+# Glider 3 is deaf for the 400 rounds before it decides, and all have 500 more to catch up in.
+"$PROGRAM" sweep --rounds 1500 --early 3:1000 --lose all:3:601-1000 surface surface surface > out
+expect_line '601  *SPLIT  *1 2  *3'
+expect_line 'chance that all surface: 600/1000'
+expect_line 'chance of disagreement: 1/1000'
