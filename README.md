@@ -7,7 +7,7 @@ chance for your loss pattern, and helps you to choose N and the deadline.
 
 ## What each glider does
 1. Before the first round, glider 1 draws a *threshold* at random, from 1 to the *ceiling*, N.
-   That's the round limit, unless `--ceiling` sets a lower one.
+   That's the round limit, unless `--ceiling` or `--early` sets a lower one.
 2. In each round, every glider sends every other all that it knows: wishes, levels and the
    threshold.
 3. A glider starts at *level* 0. It reaches level n + 1 once it knows that all the others have
@@ -60,6 +60,48 @@ line, where `#` starts a comment. `-` is standard input.
 A sweep's time grows with the rounds times the ceiling, and with the cube of the gliders. With the
 default ceiling, three gliders and 3,000 rounds take about a second, and 20,000 rounds take 40
 seconds. A loss file with many thousands of lines can make that a few times as long.
+
+## Letting a deep glider decide early
+A deep glider takes longer to climb, so it has to decide sooner. In a sweep or a dive,
+`--early GLIDER:ROUND` has that glider decide at the end of that round, by the usual test, and it
+never changes its mind. It goes on sending and hearing, and the others decide at the deadline. The
+ceiling defaults to ROUND, and can't be higher.
+
+Here glider 1 decides after round 4, and glider 3 hears nothing in rounds 4 and 5. It catches up in
+round 6, whereas with `--rounds 4` for the whole fleet, threshold 4 would leave it behind:
+
+    $ tmp/main sweep --rounds 6 --early 1:4 --lose all:3:4-5 surface surface surface
+    3 gliders, 6 rounds, 4 of 36 messages lost
+
+    threshold  outcome      surface  stay
+    1-4        all surface  1 2 3    -
+
+    chance that all surface: 4/4
+    chance of disagreement: 0/4
+
+**The others follow one more rule, which keeps the 1-in-N bound.** Their levels can rise far above
+the one at which the early glider decided, and every threshold in that gap would split the fleet. So
+messages also carry that level, and a glider that has heard it stays if the threshold is two or more
+above it. Here glider 3 decides at level 2, so gliders 1 and 2 stay too, though they reach level 5:
+
+    $ tmp/main dive --rounds 8 --early 3:5 --threshold 4 --lose all:3:3-5 surface surface surface
+    glider 1 holds threshold 4, out of 1-5
+    glider 3 decides after round 5
+
+    round 1  levels 1 1 1  lost -
+    round 2  levels 2 2 2  lost -
+    round 3  levels 3 3 2  lost 1:3 2:3
+    round 4  levels 3 3 2  lost 1:3 2:3
+    round 5  levels 3 3 2  lost 1:3 2:3
+    round 6  levels 3 3 4  lost -
+    round 7  levels 4 4 4  lost -
+    round 8  levels 5 5 5  lost -
+
+    threshold  outcome   surface  stay
+    4          all stay  -        1 2 3
+
+Only threshold 3 splits that fleet. `plan` doesn't take `--early`, so its advice is for gliders that
+all decide at the deadline.
 
 ## Planning a mission
 `plan` finds a deadline and a ceiling with which all surface at least `--goal` percent of the time.
@@ -118,13 +160,17 @@ A plan plays one dive for each record. Twenty records of 10,000 rounds for six g
 the messages lost, take about two seconds.
 
 ## What's proved, and what's tested
-Proved of the simulation, for any number of gliders and rounds, and any ceiling, wishes and losses:
+Proved of the simulation, for any number of gliders and rounds, and any ceiling, wishes and losses,
+with an early glider or without:
 - After every round, no two gliders' levels differ by more than one.
-- No glider surfaces unless all are willing, and each one's wish has reached it.
+- No glider surfaces unless all are willing, and each one's wish has reached it when it decides.
 - A sweep tries each threshold up to the ceiling once, and at most one of them splits the fleet.
 - If all are willing and nothing is lost, all surface, whatever the threshold.
 - Each glider's level is exactly what the delivered messages allow, as src/knowledge.stet defines
   it.
+- An early glider decides by the usual test at its round, and no later loss changes its decision.
+- A glider that passes the usual test only stays where that test alone would let two thresholds
+  split the fleet.
 
 Proved of the commands, with the place where each proof stops:
 - **The chances.** A sweep that succeeds ends its output with the number of thresholds with which
@@ -133,10 +179,10 @@ Proved of the commands, with the place where each proof stops:
   that none does, and its two counts are those that a sweep of that setting gives. The last line
   advises a setting that meets the goal on every record, no better one does, and it advises one
   whenever one exists. Writing out the first line and the rows is only tested.
-- **The dive.** It starts from the wishes, rounds, losses and `--threshold` that were given. Without
-  a threshold, it takes a single random number, which has one possible value for each threshold up
-  to the ceiling. That the system makes those values equally likely is assumed. A script counts
-  1,500 real draws, which would only show a large bias.
+- **The dive.** It starts from the wishes, rounds, losses, `--early` and `--threshold` that were
+  given. Without a threshold, it takes a single random number, which has one possible value for each
+  threshold up to the ceiling. That the system makes those values equally likely is assumed. A
+  script counts 1,500 real draws, which would only show a large bias.
 - **The table.** When thresholds are merged into rows, each is in exactly one row, with its own
   decisions, and no row has a threshold that wasn't tried. The word for a row's outcome fits its
   decisions. Writing the rows out, with their ranges and gliders' numbers, is only tested.
@@ -149,9 +195,10 @@ Proved of the commands, with the place where each proof stops:
 The proofs are about runs that finish. Overflow, and the few indexes and preconditions that aren't
 proved, are checked at run time.
 
-Also only tested: reading the command line and choosing the command, the printed count of lost
-messages, the text of a dive, and the exit codes, including that for output that can't be written.
-Tests compare the simulation, and printed sweeps and dives, with a separate model, on random
-missions whose losses take every form. They also compare the simulation with it on every loss
-pattern for 2 gliders with 5 rounds and for 3 gliders with 2. Printed plans are compared with the
-printed sweeps of every setting. Scripts check that long loss files and records stay fast.
+Also only tested: reading the command line, including `GLIDER:ROUND`, and choosing the command, the
+printed count of lost messages, the text of a dive, and the exit codes, including that for output
+that can't be written. Tests compare the simulation, and printed sweeps and dives, with a separate
+model, on random missions whose losses take every form. They also compare the simulation with it on
+every loss pattern for 2 gliders with 5 rounds and for 3 gliders with 2, with every choice of early
+glider and round. Printed plans are compared with the printed sweeps of every setting. Scripts check
+that long loss files and records stay fast.
