@@ -106,6 +106,7 @@ pub fn Dive.play_round(edit self) {
 }
 
 // Gives a glider those of the messages that the network delivers. They were sent after `round`.
+// Only the claims use `drawn`, since a glider has to hear the threshold.
 fn listen(
   edit glider: Glider,
   messages: [Message],
