@@ -168,17 +168,19 @@ with an early glider or without:
 - If all are willing and nothing is lost, all surface, whatever the threshold.
 - Each glider's level is exactly what the delivered messages allow, as src/knowledge.stet defines
   it.
-- An early glider decides by the usual test at its round, and no later loss changes its decision.
-- A glider that passes the usual test only stays where that test alone would let two thresholds
+- An early glider decides at its round by the usual test (step 4 above), and no later loss changes
+  its decision.
+- The extra rule for `--early` holds a glider back only if, without it, two or more thresholds would
   split the fleet.
 
 Proved of the commands, with the place where each proof stops:
 - **The chances.** A sweep that succeeds ends its output with the number of thresholds with which
   all surface, and the number that split the fleet, each over the ceiling. The second is at most 1.
-- **The plan.** For each record, it finds the best setting that meets the goal, or finds rightly
-  that none does, and its two counts are those that a sweep of that setting gives. The last line
-  advises a setting that meets the goal on every record, no better one does, and it advises one
-  whenever one exists. Writing out the first line and the rows is only tested.
+- **The plan.** For each record, it finds the best setting that meets the goal, if there is one,
+  with the counts that a sweep of that setting gives. The last line advises the best that meets the
+  goal on every record, if there is one. "Best" is the highest ceiling for your `--rounds`, or with
+  `--ceiling`, the shortest deadline up to `--rounds`. Writing out the first line and the rows is
+  only tested.
 - **The dive.** It starts from the wishes, rounds, losses, `--early` and `--threshold` that were
   given. Without a threshold, it takes a single random number, which has one possible value for each
   threshold up to the ceiling. That the system makes those values equally likely is assumed. A
@@ -187,10 +189,10 @@ Proved of the commands, with the place where each proof stops:
   decisions, and no row has a threshold that wasn't tried. The word for a row's outcome fits its
   decisions. Writing the rows out, with their ranges and gliders' numbers, is only tested.
 - **The losses.** A well-formed `FROM:TO:ROUNDS` loses just the messages that it names. It's
-  accepted exactly if its gliders are in the fleet and it names a link between two of them. The
-  network delivers a message unless a `--lose`, or a line that was read from the loss file or from
-  the record being judged, names it. Reading those lines, cutting off comments, numbers with leading
-  zeros and refusing malformed losses are only tested.
+  accepted exactly if its gliders are in the fleet and it names a link between two of them. A
+  message is lost exactly if it's named by a `--lose`, or by a line that was read from the loss file
+  or the record being judged. Reading those lines, cutting off comments, numbers with leading zeros
+  and refusing malformed losses are only tested.
 
 The proofs are about runs that finish. Overflow, and the few indexes and preconditions that aren't
 proved, are checked at run time.
@@ -200,5 +202,5 @@ printed count of lost messages, the text of a dive, and the exit codes, includin
 that can't be written. Tests compare the simulation, and printed sweeps and dives, with a separate
 model, on random missions whose losses take every form. They also compare the simulation with it on
 every loss pattern for 2 gliders with 5 rounds and for 3 gliders with 2, with every choice of early
-glider and round. Printed plans are compared with the printed sweeps of every setting. Scripts check
-that long loss files and records stay fast.
+glider and round. Printed plans are compared with the printed sweeps of every setting. Speed isn't
+proved: scripts time some long loss files and records.
