@@ -53,3 +53,58 @@ These are all documented or deliberate, but each could hurt a pilot.
    marks too.
 5. **A jammer who learns the threshold T splits a willing fleet every time,** with `all:3:T-`. It did
    for all four thresholds of a 4-round dive. README.md warns of this.
+
+## 2027-01-08, a second review of the same code (0bba0d6)
+Two more bugs: one case that takes gigabytes, and one misleading message. I saw no wrong answer.
+The code hasn't changed, so the findings above are still open, and the numbers go on from theirs.
+
+**Tried, and found right.**
+- 300 larger missions matched a separately written model, in their sweeps and in every round of a
+  dive: up to 25 gliders, 1,001 rounds and 1,000 losses, half of them with `--early`.
+- For the half without it, sweeps, dives and plans were byte for byte those of the build from before
+  `--early` (cf98078). So were some refusals.
+- About 80 odd command lines: `=`, short options, `--`, repeats, empty values, odd numbers, and file
+  names that look like options or aren't UTF-8.
+- Losses from links, folders, slow named pipes, a terminal, a closed or non-blocking standard input,
+  and the program's own output. Comments with broken UTF-8.
+- 9,000 drawn thresholds, with `--early` and `--ceiling`, showed no bias.
+- The time and memory for logs whose losses come in bursts, for up to 100 gliders, and for 20,000
+  records.
+
+### Bug 3: a 100-round mission takes 2.8 GB with an 11 MB log
+Six gliders lose contact for 32 rounds in every 50. The log has a line for each link and outage, and
+covers a million rounds, as the logs in test/many_outages.sh do. No two lines overlap, unlike bug 1.
+
+    awk 'BEGIN { for (r = 1; r < 1000000; r += 50)
+      for (a = 1; a <= 6; a++) for (b = 1; b <= 6; b++)
+        if (a != b) print a ":" b ":" r "-" r + 31 }' > log.txt
+    fleet="surface surface surface surface surface surface"
+    tmp/main sweep --rounds 100 --loss-file log.txt $fleet
+    tmp/main plan --rounds 100 --goal 30 $(yes -- '--record log.txt' | head -n 20) $fleet
+
+- **Right:** about what it costs to read the file. NOTES.md allows losses after the deadline, and
+  only the first 60 lines come before it. With just those lines, the plan takes under 0.1 s. With
+  the whole log and outages one round longer (`r + 32`), the sweep takes 0.8 s and 180 MB, and the
+  plan takes 13 s.
+- **Seen:** the sweep took 3.6 s and 2.8 GB, which a small laptop may not have. The plan gave the
+  right advice after 85 s, and took 2.8 GB too. README.md doesn't mention memory.
+- Giving the log just once, as `--loss-file`, with twenty empty records, still took 79 s.
+
+### Bug 4 (minor): a space in `--early`'s value is blamed on the wishes
+    tmp/main sweep --rounds 6 --early 2 4 surface surface surface
+
+- **Right:** exit code 2 and a message that names `--early`, as the ticket asks for anything but
+  `GLIDER:ROUND`. `--early 2` and `--early 2,4` get one.
+- **Seen:** exit code 2 and `gliders: WISH has to be one of surface, stay (see --help)`. It names
+  neither `--early` nor the stray word, and sends the pilot to check wishes that are right.
+- The same happens in a dive, and in a sweep with `--early 2: 4` or `--early 2 :4`.
+
+### For the owner to decide
+6. **A plan can show no disagreement in any row, yet advise a setting that splits a record.** Take
+   one record of `all:all:10-11` and `1:2:12-`, and another of `all:all:1-3`. For two willing
+   gliders, `plan --rounds 20 --ceiling 10 --goal 90` shows `0/10` in both rows, and advises
+   `--rounds 12`. A sweep of that setting on the first record gives 1/10. That's within the printed
+   bound, and README.md says that each row is for its own setting.
+7. **A plan can advise a ceiling of 1, which puts no bound on a split.** For two willing gliders,
+   `plan --rounds 20 --goal 90 --lose all:all:2-` says `met` and `use --rounds 20 --ceiling 1`. The
+   only warning is `at most 1/1`. With that setting, `--lose 1:2:all` splits the fleet every time.
