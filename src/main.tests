@@ -402,6 +402,74 @@ test "one threshold splits the fleet, however far the others get after the early
   })
 }
 
+test "gliders that hear that the early one stayed don't leave it behind" with scenarios {
+  expected = """
+    glider 1 holds threshold 3, out of 1-5
+    glider 3 decides after round 5
+
+    round 1  levels 1 1 1  lost -
+    round 2  levels 2 2 2  lost -
+    round 3  levels 3 3 2  lost 1:3 2:3
+    round 4  levels 3 3 2  lost 1:3 2:3
+    round 5  levels 3 3 2  lost 1:3 2:3
+    round 6  levels 3 3 4  lost -
+    round 7  levels 4 4 4  lost -
+    round 8  levels 5 5 5  lost -
+
+    threshold  outcome   surface  stay
+    3          all stay  -        1 2 3
+    """
+  command = "dive --rounds 8 --early 3:5 --threshold 3 --lose all:3:3-5"
+  with_tool(() => {
+    expect run_command("{command} surface surface surface") == printed(expected)
+  })
+}
+
+test "the news of the early decision is passed on, one link in a round" with scenarios {
+  in_time = """
+    3 gliders, 7 rounds, 8 of 42 messages lost
+
+    threshold  outcome      surface  stay
+    1-2        all surface  1 2 3    -
+    3-5        all stay     -        1 2 3
+
+    chance that all surface: 2/5
+    chance of disagreement: 0/5
+    """
+  too_late = """
+    3 gliders, 6 rounds, 7 of 36 messages lost
+
+    threshold  outcome      surface  stay
+    1-2        all surface  1 2 3    -
+    3          SPLIT        2        1 3
+    4-5        all stay     -        1 2 3
+
+    chance that all surface: 2/5
+    chance of disagreement: 1/5
+    """
+  mission = "--early 3:5 --lose all:3:3-5 --lose 3:2:6- surface surface surface"
+  with_tool(() => {
+    expect run_command("sweep --rounds 7 {mission}") == printed(in_time)
+    expect run_command("sweep --rounds 6 {mission}") == printed(too_late)
+  })
+}
+
+test "a fleet that only makes contact after the early glider has stayed all stays" with scenarios {
+  expected = """
+    3 gliders, 8 rounds, 24 of 48 messages lost
+
+    threshold  outcome   surface  stay
+    1-4        all stay  -        1 2 3
+
+    chance that all surface: 0/4
+    chance of disagreement: 0/4
+    """
+  with_tool(() => {
+    expect run_command("sweep --rounds 8 --early 2:4 --lose all:all:1-4 surface surface surface")
+      == printed(expected)
+  })
+}
+
 test "a sweep and a dive with an early glider match the model" (
   fleet_size: FleetSize,
   round_limit: DozenRounds,
