@@ -1,8 +1,8 @@
 // One run of a mission, with one threshold, over the simulated network.
 import ./glider { Choice, Glider, Level, Message, News, Threshold, leader, support }
 import ./knowledge {
-  has_reached, knowledge_ignores_the_future, knowledge_is_true, knows, lower_levels_are_known,
-  lower_levels_are_reached, nobody_lags_by_two,
+  has_reached, knowledge_ignores_the_future, knowledge_is_true, knows, knows_decision,
+  lower_levels_are_known, lower_levels_are_reached, nobody_lags_by_two,
 }
 import ./mission { Early, Mission }
 
@@ -182,6 +182,13 @@ pub fn Dive.decisions(self) -> List<Choice> {
     }
   } by {
     lower_levels_are_known(@mission, @mission.decision_round(id), id, other, @threshold - 1, 0)
+  }
+
+  // No glider parts from the early one once the news of its decision has reached it.
+  claim if @mission.early is some(early) {
+    every id, decision in result {
+      if knows_decision(@mission, @round, id) { decision == result[early.id] }
+    }
   }
 
   @gliders.map(glider => glider.decide())

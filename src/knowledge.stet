@@ -26,6 +26,19 @@ pub spec fn has_reached(mission: Mission, round: Int, id: Int, level: Int) -> Bo
   knows(mission, round, id, id, level)
 }
 
+// Whether, after `round` rounds, the glider `id` has the news of the early one's decision. That one
+// has it first, and it travels with every later message from a glider that has it.
+pub spec fn knows_decision(mission: Mission, round: Int, id: Int) -> Bool {
+  decreases round
+
+  early = mission.early else return false
+  if round <= early.round { return round == early.round and id == early.id }
+  any source in 0..mission.wishes.size {
+    (source == id or mission.delivers(source, id, round))
+      and knows_decision(mission, round - 1, source)
+  }
+}
+
 // What a glider knows of another's level is so.
 pub proof fn knowledge_is_true(mission: Mission, round: Int, id: Int, other: Int, level: Int) {
   require knows(mission, round, id, other, level)

@@ -100,17 +100,19 @@ pub fn World.levels(self) -> List<List<Int>> {
   history
 }
 
-// Each glider uses the usual test at its own round, unless that would let a second threshold split
-// the fleet, in which case all stay.
+// Whoever a chain of messages reaches by the deadline, from the early glider after its round,
+// decides as that one did. The rest use the usual test.
 pub fn World.decisions(self, threshold: Int) -> List<Choice> {
-  history = @levels()
-  so_far = List.filled_by(threshold, at => @usual_decisions(history, at + 1))
-  splits = so_far.count(usual => usual.has(:surface) and usual.has(:stay))
-  if @early is not none and splits >= 2 { return List.filled(@wishes.size, Choice.stay) }
-  so_far[threshold - 1]
+  usual = @usual_decisions(threshold)
+  early = @early else return usual
+  List.filled_by(@wishes.size, id => {
+    usual[if @flows(early.id, early.round, id, @round_limit) { early.id } else { id }]
+  })
 }
 
-fn World.usual_decisions(self, history: [List<Int>], threshold: Int) -> List<Choice> {
+// What each glider would decide by the usual test, at its own round.
+pub fn World.usual_decisions(self, threshold: Int) -> List<Choice> {
+  history = @levels()
   List.filled_by(@wishes.size, id => {
     round = if @early is some(early) and early.id == id { early.round } else { @round_limit }
     level = history[round][id]

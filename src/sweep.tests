@@ -39,6 +39,16 @@ test "every threshold's outcome matches the model" (recipe: Recipe) {
   }
 }
 
+test "following the early glider adds no split, and all surface just as often" (recipe: Recipe) {
+  for world in recipe.world().variants() {
+    for outcome in try_every_threshold(world.mission()) {
+      usual = Outcome { ..outcome, decisions: world.usual_decisions(outcome.threshold) }
+      expect outcome.all_surface() == usual.all_surface()
+      expect usual.is_split() or not outcome.is_split()
+    }
+  }
+}
+
 test "no loss after its round changes the early glider's decision" (recipe: Recipe) {
   for world in recipe.world().variants() {
     early = world.early else continue
