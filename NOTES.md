@@ -1,16 +1,7 @@
 # Notes
 
 ## Open questions
-1. **Is it right that the other gliders allow for the early one?** With `--early`, they can go on
-   gaining levels after it has decided. If they used just the usual test, every threshold in that
-   gap would split the fleet: all four do for `--rounds 8 --early 2:4 --lose all:all:1-4`. That
-   breaks rule 3, which SPEC.md gives and the ticket doesn't lift, so the rule is kept. Messages
-   also carry the level at which the early glider decided, and a glider that has heard it stays if
-   the threshold is two or more above it. This changes an answer only for losses with which two or
-   more thresholds would have split the fleet. The lowest of them still does, and with the others
-   all stay.
-2. **Should a glider always stay once it has heard that the early one stayed?** That would avoid
-   more splits. But it would change answers that break no rule, so for now it doesn't.
+None.
 
 ## Rules that must always hold
 1. No two gliders' levels ever differ by more than one.
@@ -25,6 +16,8 @@
 8. A plan's advised setting meets the goal on every record, no better one does, and one is advised
    whenever one exists.
 9. Nothing that happens after its round changes the early glider's decision.
+10. A glider that has the news of that decision by the deadline decides the same way.
+11. All surface with just the thresholds that they would if each used only the usual test.
 
 ## Other rules
 - Levels are those of Varghese and Lynch's randomized coordinated attack: a glider's level is one

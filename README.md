@@ -79,13 +79,13 @@ round 6, whereas with `--rounds 4` for the whole fleet, threshold 4 would leave 
     chance that all surface: 4/4
     chance of disagreement: 0/4
 
-**The others follow one more rule, which keeps the 1-in-N bound.** Their levels can rise far above
-the one at which the early glider decided, and every threshold in that gap would split the fleet. So
-messages also carry that level, and a glider that has heard it stays if the threshold is two or more
-above it. Here glider 3 decides at level 2, so gliders 1 and 2 stay too, though they reach level 5:
+**Whoever hears of its decision follows it.** The messages that the early glider sends after its
+round carry the news of what it decided, and a glider that hears the news passes it on from the next
+round. Whoever has it by the deadline decides as the early glider did, and the rest use the usual
+test. Here glider 3 stays, at level 2, so gliders 1 and 2 stay too, though they reach level 5:
 
-    $ tmp/main dive --rounds 8 --early 3:5 --threshold 4 --lose all:3:3-5 surface surface surface
-    glider 1 holds threshold 4, out of 1-5
+    $ tmp/main dive --rounds 8 --early 3:5 --threshold 3 --lose all:3:3-5 surface surface surface
+    glider 1 holds threshold 3, out of 1-5
     glider 3 decides after round 5
 
     round 1  levels 1 1 1  lost -
@@ -98,10 +98,10 @@ above it. Here glider 3 decides at level 2, so gliders 1 and 2 stay too, though 
     round 8  levels 5 5 5  lost -
 
     threshold  outcome   surface  stay
-    4          all stay  -        1 2 3
+    3          all stay  -        1 2 3
 
-Only threshold 3 splits that fleet. `plan` doesn't take `--early`, so its advice is for gliders that
-all decide at the deadline.
+The fleet can only split if some glider misses the news, and the 1-in-N bound holds even then. `plan`
+doesn't take `--early`, so its advice is for gliders that all decide at the deadline.
 
 ## Planning a mission
 `plan` finds a deadline and a ceiling with which all surface at least `--goal` percent of the time.
@@ -170,8 +170,10 @@ with an early glider or without:
   it.
 - An early glider decides at its round by the usual test (step 4 above), and no later loss changes
   its decision.
-- The extra rule for `--early` holds a glider back only if, without it, two or more thresholds would
-  split the fleet.
+- A glider that the news of that decision has reached by the deadline decides the same way, and the
+  rest use the usual test.
+- All surface with just the thresholds that they would by the usual test alone, and following the
+  early glider never splits a fleet that would have agreed.
 
 Proved of the commands, with the place where each proof stops:
 - **The chances.** A sweep that succeeds ends its output with the number of thresholds with which

@@ -109,7 +109,6 @@ proof fn lowest_thresholds_raise_fleet(mission: Mission, ceiling: Int) {
     lower_levels_are_reached(mission, mission.round_limit, ceiling, ceiling - 1)
     if mission.early is some(early) {
       lower_levels_are_reached(mission, early.round, ceiling, ceiling - 1)
-      lower_levels_are_reached(mission, early.round, ceiling - 1, ceiling - 2)
     }
   }
 }

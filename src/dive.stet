@@ -1,8 +1,8 @@
 // One run of a mission, with one threshold, over the simulated network.
 import ./glider { Choice, Glider, Level, Message, News, Threshold, leader, support }
 import ./knowledge {
-  has_reached, knowledge_ignores_the_future, knowledge_is_true, knows, knows_decision,
-  lower_levels_are_known, lower_levels_are_reached, nobody_lags_by_two,
+  decision_brings_level, has_reached, knowledge_ignores_the_future, knows, knows_decision,
+  lower_levels_are_known, nobody_lags_by_two,
 }
 import ./mission { Early, Mission }
 
@@ -16,8 +16,9 @@ pub type Dive {
   claim every id, glider in @gliders { glider.id == id }
   claim every id, glider in @gliders { is_current(glider.news, @mission, @round, id) }
   claim every glider in @gliders { is_true(glider.news, glider.threshold, @mission, @threshold) }
-  claim every glider in @gliders { is_told(glider.news, glider.early_level, @mission, @round) }
-  claim every glider in @gliders { is_decided(glider, @mission, @round, @threshold) }
+  claim every id, glider in @gliders {
+    is_told(glider.decision, knows_decision(@mission, @round, id), @mission, @threshold)
+  }
 
 // Whether `news` holds just the levels that the glider `id` can know of after `round` rounds.
 pub spec fn is_current(news: [News?], mission: Mission, round: Int, id: Int) -> Bool {
@@ -38,31 +39,14 @@ pub spec fn is_true(news: [News?], heard: Threshold?, mission: Mission, drawn: T
     and if news[leader] is none { heard is none } else { heard == drawn }
 }
 
-// Whether `heard` is the level at which the early glider decided, and came along with any news of a
-// higher one.
-pub spec fn is_told(news: [News?], heard: Level?, mission: Mission, round: Int) -> Bool {
-  if mission.early is some(early) and round >= early.round {
-    news.size == mission.wishes.size and every level: Int {
-      level < 0
-        or if heard is some(decided_at) {
-          has_reached(mission, early.round, early.id, level) == (level <= decided_at)
-        } else {
-          level >= support(news[early.id]) or has_reached(mission, early.round, early.id, level)
-        }
-    }
+// Whether `heard` is the early glider's true decision if that's known, and else none.
+pub spec fn is_told(heard: Choice?, is_known: Bool, mission: Mission, drawn: Threshold) -> Bool {
+  if heard is some(made) {
+    is_known
+      and mission.early is some(early)
+      and (made == :surface) == passes_usual_test(mission, drawn, early.id)
   } else {
-    heard is none
-  }
-}
-
-// Whether the glider holds its true decision if it's early and its round is over, and else none.
-pub spec fn is_decided(glider: Glider, mission: Mission, round: Int, drawn: Threshold) -> Bool {
-  if mission.early is some(early) and early.id == glider.id and round >= early.round {
-    glider.early_level is not none
-      and glider.decision is some(made)
-      and (made == :surface) == surfaces(mission, drawn, glider.id)
-  } else {
-    glider.decision is none
+    not is_known
   }
 }
 
@@ -90,19 +74,7 @@ pub fn Dive.play_round(edit self) {
   messages = @gliders.map(glider => glider.message())
   for edit glider in @gliders { listen(edit glider, messages, @mission, @round, @threshold) }
   @round += 1
-  if @mission.early is some(early) and early.round == @round {
-    prove every id in 0..@gliders.size {
-      every level: Int {
-        if knows(@mission, @round, id, early.id, level) {
-          has_reached(@mission, @round, early.id, level)
-        }
-      }
-    } by {
-      knowledge_is_true(@mission, @round, id, early.id, level)
-    }
-
-    @gliders[early.id].decide_early()
-  }
+  if @mission.early is some(early) and early.round == @round { @gliders[early.id].decide_early() }
 }
 
 // Gives a glider those of the messages that the network delivers. They were sent after `round`.
@@ -119,19 +91,22 @@ fn listen(
   proved require every sender, message in messages {
     is_current(message.news, mission, round, sender)
       and is_true(message.news, message.threshold, mission, drawn)
-      and is_told(message.news, message.early_level, mission, round)
+      and is_told(message.decision, knows_decision(mission, round, sender), mission, drawn)
   }
 
   proved require is_current(glider.news, mission, round, glider.id)
   proved require is_true(glider.news, glider.threshold, mission, drawn)
-  proved require is_told(glider.news, glider.early_level, mission, round)
-  proved require is_decided(glider, mission, round, drawn)
+  proved require is_told(glider.decision, knows_decision(mission, round, glider.id), mission, drawn)
 
   claim glider.id == old glider.id
   claim is_current(glider.news, mission, round + 1, glider.id)
   claim is_true(glider.news, glider.threshold, mission, drawn)
-  claim is_told(glider.news, glider.early_level, mission, round)
-  claim is_decided(glider, mission, round, drawn)
+  claim is_told(
+    glider.decision,
+    mission.early?.round != round + 1 and knows_decision(mission, round + 1, glider.id),
+    mission,
+    drawn,
+  )
 
   id = glider.id
   for sender, message in messages {
@@ -147,6 +122,15 @@ fn listen(
             })
       }
     }
+
+    invariant is_told(
+      glider.decision,
+      knows_decision(mission, round, id) or any source in 0..sender {
+        mission.delivers(source, id, round + 1) and knows_decision(mission, round, source)
+      },
+      mission,
+      drawn,
+    )
 
     if mission.delivers(sender, id, round + 1) { glider.receive(message) }
   }
@@ -181,6 +165,7 @@ pub fn Dive.decisions(self) -> List<Choice> {
         or (wish == :surface and knows(@mission, @mission.decision_round(id), id, other, 0))
     }
   } by {
+    surfacing_is_earned(@mission, @threshold, id)
     lower_levels_are_known(@mission, @mission.decision_round(id), id, other, @threshold - 1, 0)
   }
 
@@ -199,12 +184,13 @@ pub spec fn passes_usual_test(mission: Mission, threshold: Int, id: Int) -> Bool
   mission.all_are_willing() and has_reached(mission, mission.decision_round(id), id, threshold)
 }
 
-// A glider surfaces exactly if it passes that, and no early glider was two or more levels short.
+// A glider that has the news by the deadline decides as the early one did. The rest use that test.
 pub spec fn surfaces(mission: Mission, threshold: Int, id: Int) -> Bool {
-  passes_usual_test(mission, threshold, id)
-    and if mission.early is some(early) {
-      has_reached(mission, early.round, early.id, threshold - 1)
-    }
+  if mission.early is some(early) and knows_decision(mission, mission.round_limit, id) {
+    passes_usual_test(mission, threshold, early.id)
+  } else {
+    passes_usual_test(mission, threshold, id)
+  }
 }
 
 pub spec fn are_decisions(decisions: [Choice], mission: Mission, threshold: Int) -> Bool {
@@ -222,23 +208,17 @@ pub proof fn early_decision_is_final(a: Mission, b: Mission, early: Early, thres
   claim surfaces(a, threshold, early.id) == passes_usual_test(a, threshold, early.id)
 
   knowledge_ignores_the_future(a, b, early.round, early.id, early.id, threshold)
-  lower_levels_are_reached(a, early.round, threshold, threshold - 1)
-  lower_levels_are_reached(b, early.round, threshold, threshold - 1)
 }
 
-// A glider that passes the usual test only stays if, by that test alone, both this threshold and
-// the one below it would part it from the early glider.
-pub proof fn only_a_second_split_is_prevented(mission: Mission, threshold: Threshold, id: Int) {
-  require passes_usual_test(mission, threshold, id), not surfaces(mission, threshold, id)
+// The news can hold a glider back, but never brings up one that the usual test wouldn't.
+pub proof fn surfacing_is_earned(mission: Mission, threshold: Int, id: Int) {
+  require 0 <= id < mission.wishes.size
 
-  claim mission.early is some(early)
-    and threshold >= 2
-    and every tried in threshold - 1..=threshold {
-      passes_usual_test(mission, tried, id) and not passes_usual_test(mission, tried, early.id)
-    }
+  claim if surfaces(mission, threshold, id) { passes_usual_test(mission, threshold, id) }
 
-  lower_levels_are_reached(mission, mission.decision_round(id), threshold, threshold - 1)
-  if mission.early is some(early) {
-    lower_levels_are_reached(mission, early.round, threshold, threshold - 1)
+  if mission.early is some(early)
+      and knows_decision(mission, mission.round_limit, id)
+      and has_reached(mission, early.round, early.id, threshold) {
+    decision_brings_level(mission, early, mission.round_limit, id, threshold)
   }
 }

@@ -18,14 +18,13 @@ pub const leader = 0
 pub data News { wish: Choice, level: Level }
 
 // A glider sends all that it knows, so news also travels by way of other gliders.
-pub data Message { news: List<News?>, threshold: Threshold?, early_level: Level? }
+pub data Message { news: List<News?>, threshold: Threshold?, decision: Choice? }
 
 pub type Glider {
   pub readonly id: Int,
   pub readonly news: List<News?>,  // The latest of each glider, by id, including this one.
   pub readonly threshold: Threshold?,
-  pub readonly decision: Choice?,    // What it decided, if it has decided early.
-  pub readonly early_level: Level?,  // The early glider's level when it decided, if that's known.
+  pub readonly decision: Choice?,  // The early glider's, if this one has made it or heard of it.
 }
   claim @news.size >= 2 and 0 <= @id < @news.size
   claim @news[@id] is some(own) and is_earned(own.level, @id, @news)
@@ -53,7 +52,7 @@ pub fn Glider.new(id: Int, fleet_size: Size, wish: Choice, threshold: Threshold?
   var news = List<News?>.filled(fleet_size, none)
   news[id] = News { wish, level: 0 }
   prove support(news[if id == 0 { 1 } else { 0 }]) == 0
-  Glider { id, news, threshold, decision: none, early_level: none }
+  Glider { id, news, threshold, decision: none }
 }
 
 fn Glider.own_news(self) -> News { @news[@id] else panic("a glider always has news of itself") }
@@ -61,7 +60,7 @@ fn Glider.own_news(self) -> News { @news[@id] else panic("a glider always has ne
 pub fn Glider.level(self) -> Level { @own_news().level }
 
 pub fn Glider.message(self) -> Message {
-  Message { news: @news, threshold: @threshold, early_level: @early_level }
+  Message { news: @news, threshold: @threshold, decision: @decision }
 }
 
 pub fn Glider.receive(edit self, message: Message) {
@@ -74,8 +73,7 @@ pub fn Glider.receive(edit self, message: Message) {
   }
 
   claim @threshold == ((old @threshold) else message.threshold)
-  claim @early_level == ((old @early_level) else message.early_level)
-  claim @decision == old @decision
+  claim @decision == ((old @decision) else message.decision)
 
   wish = @own_news().wish
   for other, heard in message.news {
@@ -84,7 +82,7 @@ pub fn Glider.receive(edit self, message: Message) {
 
   @news[@id] = News { wish, level: earned_level(@id, @news) }
   @threshold = @threshold else message.threshold
-  @early_level = @early_level else message.early_level
+  @decision = @decision else message.decision
 }
 
 // Levels only rise, so the news with the higher level is the later.
@@ -117,23 +115,15 @@ pub fn Glider.decide(self) -> Choice {
     (result == :surface)
       == (@threshold is some(needed)
         and @level() >= needed
-        and (@early_level is not some(decided_at) or needed <= decided_at + 1)
         and every heard in @news { heard is some(known) and known.wish == :surface })
   }
 
   if @decision is some(made) { return made }
   threshold = @threshold else return :stay
-
-  // Levels go on rising after the early glider has decided, and every threshold in that gap would
-  // split the fleet. So no glider acts on a level that's more than one above that decision's.
-  if @early_level is some(decided_at) and threshold - 1 > decided_at { return :stay }
-
   all_are_willing = @news.all(heard => heard is some(known) and known.wish == :surface)
   if all_are_willing and @level() >= threshold { :surface } else { :stay }
 }
 
-// Decides now, for good. It goes on sending and hearing, so its level may still rise.
-pub fn Glider.decide_early(edit self) {
-  @decision = @decide()
-  @early_level = @level()
-}
+// Decides now, for good, and for all who hear of it. It goes on sending and hearing, so its level
+// may still rise.
+pub fn Glider.decide_early(edit self) { @decision = @decide() }

@@ -63,8 +63,8 @@ test "a glider that has decided early goes on hearing, but never changes its min
   expect fleet[1].decide() == :stay
 }
 
-test "a glider stays if it hears, by any route, that the early one was two or more levels short" {
-  (threshold, expected) = each((1, Choice.surface), (2, Choice.stay), (3, Choice.stay))
+test "a glider stays if it hears, by any route, that the early one stayed" {
+  threshold = each(1, 2, 3)
   var fleet = fleet_of([:surface; 3], threshold)
   fleet[2].decide_early()
 
@@ -76,5 +76,5 @@ test "a glider stays if it hears, by any route, that the early one was two or mo
   }
 
   expect fleet.all(glider => glider.level() >= 3)
-  expect fleet.map(glider => glider.decide()) == [expected, expected, :stay]
+  expect fleet.map(glider => glider.decide()) == [:stay, :stay, :stay]
 }

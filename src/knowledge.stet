@@ -1,6 +1,6 @@
 // What "knowing" means, defined from the loss pattern alone. It mentions no glider's state and no
 // threshold, which is why the network can't aim its losses at the threshold that was drawn.
-import ./mission { Mission }
+import ./mission { Early, Mission }
 
 // Whether, after `round` rounds, the glider `id` knows that `other` has reached `level`.
 pub spec fn knows(mission: Mission, round: Int, id: Int, other: Int, level: Int) -> Bool {
@@ -29,9 +29,11 @@ pub spec fn has_reached(mission: Mission, round: Int, id: Int, level: Int) -> Bo
 // Whether, after `round` rounds, the glider `id` has the news of the early one's decision. That one
 // has it first, and it travels with every later message from a glider that has it.
 pub spec fn knows_decision(mission: Mission, round: Int, id: Int) -> Bool {
+  claim if mission.early is some(early) and id == early.id { result == (round >= early.round) }
   decreases round
 
   early = mission.early else return false
+  if not (0 <= id < mission.wishes.size) { return false }
   if round <= early.round { return round == early.round and id == early.id }
   any source in 0..mission.wishes.size {
     (source == id or mission.delivers(source, id, round))
@@ -174,4 +176,80 @@ pub proof fn levels_never_fall(mission: Mission, round: Int, later: Int, id: Int
   decreases later
 
   if round < later { levels_never_fall(mission, round, later - 1, id, level) }
+}
+
+// The news of the early glider's decision comes with all that it knew when it decided.
+proof fn decision_brings_knowledge(
+  mission: Mission,
+  early: Early,
+  round: Int,
+  id: Int,
+  other: Int,
+  level: Int,
+) {
+  require mission.early == early, round <= mission.round_limit, 0 <= id < mission.wishes.size
+  require knows_decision(mission, round, id), knows(mission, early.round, early.id, other, level)
+
+  claim knows(mission, round, id, other, level)
+  decreases round
+
+  if round <= early.round { return }
+  if id == other {
+    knowledge_is_true(mission, early.round, early.id, id, level)
+    levels_never_fall(mission, early.round, round, id, level)
+  } else {
+    prove every source in 0..mission.wishes.size {
+      if knows_decision(mission, round - 1, source) {
+        knows(mission, round - 1, source, other, level)
+      }
+    } by {
+      decision_brings_knowledge(mission, early, round - 1, source, other, level)
+    }
+  }
+}
+
+// So a glider that has the news has reached the level at which the early one decided.
+pub proof fn decision_brings_level(
+  mission: Mission,
+  early: Early,
+  round: Int,
+  id: Int,
+  level: Int,
+) {
+  require mission.early == early, round <= mission.round_limit, 0 <= id < mission.wishes.size
+  require knows_decision(mission, round, id), has_reached(mission, early.round, early.id, level)
+
+  claim has_reached(mission, round, id, level)
+
+  if level <= 0 { return }
+  lower_levels_are_reached(mission, early.round, level, level - 1)
+  prove every peer in 0..mission.wishes.size { knows(mission, round, id, peer, level - 1) } by {
+    decision_brings_knowledge(mission, early, round, id, peer, level - 1)
+  }
+}
+
+// A glider can't hear of a level that the early one reached after deciding, and not get the news.
+pub proof fn later_levels_bring_decision(
+  mission: Mission,
+  early: Early,
+  round: Int,
+  id: Int,
+  level: Int,
+) {
+  require mission.early == early, round >= early.round, knows(mission, round, id, early.id, level)
+
+  claim knows_decision(mission, round, id) or has_reached(mission, early.round, early.id, level)
+  decreases round
+
+  if round == early.round {
+    knowledge_is_true(mission, round, id, early.id, level)
+  } else if not has_reached(mission, early.round, early.id, level) {
+    prove every source in 0..mission.wishes.size {
+      if knows(mission, round - 1, source, early.id, level) {
+        knows_decision(mission, round - 1, source)
+      }
+    } by {
+      later_levels_bring_decision(mission, early, round - 1, source, level)
+    }
+  }
 }

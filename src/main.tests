@@ -383,18 +383,17 @@ test "a ceiling may be below the early glider's round" with scenarios {
   })
 }
 
-test "one threshold splits the fleet, however far the others get after the early glider"
+test "no threshold splits a fleet that has the news, however far it gets after the early glider"
     with scenarios {
   expected = """
     3 gliders, 8 rounds, 6 of 48 messages lost
 
     threshold  outcome      surface  stay
     1-2        all surface  1 2 3    -
-    3          SPLIT        1 2      3
-    4-5        all stay     -        1 2 3
+    3-5        all stay     -        1 2 3
 
     chance that all surface: 2/5
-    chance of disagreement: 1/5
+    chance of disagreement: 0/5
     """
   with_tool(() => {
     expect run_command("sweep --rounds 8 --early 3:5 --lose all:3:3-5 surface surface surface")

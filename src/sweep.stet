@@ -1,9 +1,10 @@
 // Runs a mission with every threshold that the leader could draw. They're equally likely, so the
 // fraction that end in some way is the exact chance of that ending.
-import ./dive { Dive, are_decisions, surfaces }
+import ./dive { Dive, are_decisions, passes_usual_test, surfaces, surfacing_is_earned }
 import ./glider { Choice, Threshold }
 import ./knowledge {
-  levels_never_fall, lower_levels_are_reached, nobody_lags_by_two, perfect_links_raise_levels,
+  knows_decision, later_levels_bring_decision, levels_never_fall, lower_levels_are_reached,
+  nobody_lags_by_two, perfect_links_raise_levels,
 }
 import ./mission { Mission }
 
@@ -39,6 +40,22 @@ pub spec fn splits_fleet(mission: Mission, threshold: Int) -> Bool {
 // How many of the thresholds that could be drawn split the fleet.
 pub spec fn split_count(mission: Mission) -> Int {
   range_list(1, mission.ceiling + 1).count(threshold => splits_fleet(mission, threshold))
+}
+
+// Following the early glider costs nothing. All surface with just the thresholds that they would by
+// the usual test alone, and none splits the fleet that wouldn't by that test.
+pub proof fn following_only_prevents_splits(mission: Mission, threshold: Int) {
+  spec all_pass = every id in 0..mission.wishes.size { passes_usual_test(mission, threshold, id) }
+  claim raises_fleet(mission, threshold) == all_pass
+  claim if splits_fleet(mission, threshold) {
+    not all_pass and any id in 0..mission.wishes.size { passes_usual_test(mission, threshold, id) }
+  }
+
+  prove every id in 0..mission.wishes.size {
+    if surfaces(mission, threshold, id) { passes_usual_test(mission, threshold, id) }
+  } by {
+    surfacing_is_earned(mission, threshold, id)
+  }
 }
 
 // Whether these are the true outcomes of all the thresholds, in order.
@@ -101,13 +118,18 @@ proof fn all_surface_below_a_split(mission: Mission, lower: Outcome, higher: Out
 
   if higher.decisions.find(:surface) is some(id) and lower.decisions.find(:stay) is some(other) {
     round = mission.decision_round(id)
+    surfacing_is_earned(mission, higher.threshold, id)
     nobody_lags_by_two(mission, round, id, higher.threshold, other, lower.threshold)
     levels_never_fall(mission, round, mission.round_limit, other, lower.threshold)
 
     // The early glider decided at most one level short of the higher threshold.
     if mission.early is some(early) {
+      if not knows_decision(mission, mission.round_limit, id) {
+        later_levels_bring_decision(mission, early, round, id, higher.threshold - 1)
+      }
+
+      lower_levels_are_reached(mission, early.round, higher.threshold, lower.threshold)
       lower_levels_are_reached(mission, early.round, higher.threshold - 1, lower.threshold)
-      lower_levels_are_reached(mission, early.round, higher.threshold - 1, lower.threshold - 1)
     }
   }
 }

@@ -22,7 +22,7 @@ test "the network can make any one threshold the bad one" {
 test "catching up after the early glider has decided adds no splits" {
   mission = mission_of([:surface; 2], 8, "all:all:1-4")
   early = Early { id: 1, round: 4 }
-  expect splitting_thresholds(Mission { ..mission, ceiling: 4, early }) == [1]
+  expect splitting_thresholds(Mission { ..mission, ceiling: 4, early }) == []
 }
 
 test "at most one threshold splits the fleet, whoever decides early" (recipe: Recipe) {
