@@ -1,3 +1,4 @@
+import tasks
 import ./model { all_messages, draw_request, mission_of }
 
 // These reach gliders with two digits, and outages that are too long to be filed by round.
@@ -14,4 +15,23 @@ test "ranges, open ranges and `all` lose just what they name" (
   lost = all_messages(fleet_size, round_limit)
     .filter(((sender, receiver, round)) => not mission.delivers(sender, receiver, round))
   expect Set.of(lost) == Set.of(request.world.lost)
+}
+
+// A log of 600,000 lines may take 180 MB, so this allows as much for each line.
+fn expect_modest_memory(fleet_size: Int, round_limit: Int, lines: [Text]) {
+  log = lines.join(" ")
+  tasks.isolated(limits: tasks.Limits { memory: 300 * lines.size }, () => {
+    _ = mission_of(List.filled(fleet_size, Choice.surface), round_limit, log)
+  })
+}
+
+test "a log of 32-round outages takes little memory" {
+  var lines = List<Text>()
+  for start in 1..20_000 by 50 {
+    for (sender, receiver, _) in all_messages(6, 1) {
+      lines.push("{sender + 1}:{receiver + 1}:{start}-{start + 31}")
+    }
+  }
+
+  expect expect_modest_memory(6, 20_000, lines) succeeds
 }
