@@ -1,3 +1,4 @@
+import random
 import tasks
 import ./model { all_messages, draw_request, mission_of }
 
@@ -34,4 +35,30 @@ test "a log of 32-round outages takes little memory" {
   }
 
   expect expect_modest_memory(6, 20_000, lines) succeeds
+}
+
+type OutageLength = Int where 1 <= it <= 1_000_000
+
+test "so does any log, whatever its outages' length and whichever links they name" (
+  fleet_size: LargerFleet,
+  length: OutageLength,
+  seed: Int,
+) {
+  var rng = random.new(seed), lines = List<Text>()
+  for _ in 0..10_000 {
+    sender = 1 + rng.below(fleet_size - 1)
+    receiver = sender + 1 + rng.below(fleet_size - sender)
+    links = match rng.below(5) {
+      0 => "{sender}:{receiver}"
+      1 => "{sender}:all"
+      2 => "all:{receiver}"
+      3 => "{receiver}-:1-{sender}"
+      else => "all:all"
+    }
+
+    start = 1 + rng.below(1_000_000)
+    lines.push("{links}:{start}-{start + length - 1}")
+  }
+
+  expect expect_modest_memory(fleet_size, 1_000_000, lines) succeeds
 }

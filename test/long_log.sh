@@ -30,4 +30,18 @@ compare 'a sweep' sweep --rounds 100 --loss-file log
 compare 'a plan of twenty records' $plan $(yes -- '--record log' | head -n 20)
 compare 'a plan of empty records' $plan --loss-file log $(yes -- '--record ../empty' | head -n 20)
 
+# However long the outages last, those after the deadline mustn't cost anything for each record.
+for length in 1 20 33 1000000; do
+  awk -v rounds="$length" 'BEGIN {
+    srand(rounds)
+    for (line = 0; line < 300000; line++) {
+      first = line < 10 ? 1 + int(rand() * 100) : 101 + int(rand() * 1000000)
+      print 1 + int(rand() * 3) ":" 4 + int(rand() * 3) ":" first "-" first + rounds - 1
+    }
+  }' > whole/log
+  head -n 10 whole/log > start/log
+  compare "a plan of 5,000 records, with outages of $length" \
+    $plan --loss-file log $(yes -- '--record ../empty' | head -n 5000)
+done
+
 if [ -e failures ]; then cat failures; exit 1; fi
