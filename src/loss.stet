@@ -7,19 +7,20 @@ part notation
 // One glider's message to another, in one round.
 pub data Transmission { sender: Int, receiver: Int, round: Int }
 
+// Whether a fleet of this size has its two gliders, and a mission can have its round.
+pub spec fn Transmission.is_possible(self, fleet_size: Int) -> Bool {
+  1 <= @sender <= fleet_size and 1 <= @receiver <= fleet_size and @round >= 1
+}
+
 // The numbers from `first` to `last`, or from `first` onward.
 pub data Span { first: Int, last: Int? }
 
 // Loses every message from one of `senders` to one of `receivers` in one of `rounds`.
 pub data Outage { senders: Span, receivers: Span, rounds: Span }
 
-// A recorded pattern has thousands of brief outages, and a sweep asks about each message once for
-// every threshold. So a brief outage is filed under each of its rounds. A round of a large fleet
-// can still have thousands, and so can the lasting ones, so each group is a tree.
-pub type Pattern { brief_by_round: Map<Int, OutageTree>, lasting: OutageTree }
-
-// This only trades memory for speed. It doesn't change what's lost.
-const max_brief_rounds = 32
+// A recorded pattern has thousands of outages, and a sweep asks about each message once for every
+// threshold, so they're kept in a tree.
+pub type Pattern { tree: OutageTree }
 
 pub table Mistake | message: Str {
   malformed       | "expected FROM:TO:ROUNDS, each like 3, 2-5, 4- or all, counting from 1"
@@ -76,52 +77,12 @@ pub fn Outage.covers(self, sent: Transmission) -> Bool {
   @rounds.has(sent.round) and @senders.has(sent.sender) and @receivers.has(sent.receiver)
 }
 
-pub fn Pattern.new(outages: [Outage]) -> Pattern {
-  claim every sent: Transmission { result.loses(sent) == any_covers(outages, sent) }
-
-  var brief_by_round = Map<Int, List<Outage>>(), lasting = List<Outage>()
-  for at, outage in outages {
-    invariant every sent: Transmission {
-      is_filed(brief_by_round, lasting, sent) == any_covers(outages[..at], sent)
-    }
-
-    first = outage.rounds.first
-    if outage.rounds.last is some(last) and 1 <= first <= last and last - first < max_brief_rounds {
-      for round in first..=last {
-        invariant every sent: Transmission {
-          is_filed(brief_by_round, lasting, sent)
-            == (any_covers(outages[..at], sent) or (sent.round < round and outage.covers(sent)))
-        }
-
-        brief_by_round.get_or_insert(round, []).push(outage)
-      }
-    } else {
-      lasting.push(outage)
-    }
+pub fn Pattern.new(outages: [Outage], fleet_size: Size) -> Pattern {
+  claim every sent: Transmission {
+    if sent.is_possible(fleet_size) { result.loses(sent) == any_covers(outages, sent) }
   }
 
-  var trees = Map<Int, OutageTree>()
-  for round, brief in brief_by_round {
-    invariant every sent: Transmission {
-      (trees.get(sent.round) is some(tree) and tree.covers(sent))
-        == (not _rest.has(sent.round) and is_filed(brief_by_round, [], sent))
-    }
-
-    trees[round] = OutageTree(brief)
-  }
-
-  Pattern { brief_by_round: trees, lasting: OutageTree(lasting) }
+  Pattern { tree: OutageTree(outages, fleet_size) }
 }
 
-spec fn is_filed(
-  brief_by_round: Map<Int, List<Outage>>,
-  lasting: [Outage],
-  sent: Transmission,
-) -> Bool {
-  any_covers(lasting, sent)
-    or (brief_by_round.get(sent.round) is some(brief) and any_covers(brief, sent))
-}
-
-pub fn Pattern.loses(self, sent: Transmission) -> Bool {
-  @lasting.covers(sent) or (@brief_by_round.get(sent.round) is some(brief) and brief.covers(sent))
-}
+pub fn Pattern.loses(self, sent: Transmission) -> Bool { @tree.covers(sent) }

@@ -33,7 +33,7 @@ test "an outage has to name a link of the fleet" {
 
 // Lists what's lost among three gliders in three rounds, as (sender, receiver, round).
 fn lost_by(outages: [Str]) -> List<(Int, Int, Int)> {
-  pattern = Pattern(outages.map(text => parse_outage(text) else panic("a malformed outage")))
+  pattern = Pattern(outages.map(text => parse_outage(text) else panic("a malformed outage")), 3)
   var lost = List<(Int, Int, Int)>()
   for sender in 1..=3 {
     for receiver in 1..=3 {
@@ -55,9 +55,9 @@ expect lost_by(["2:1:1-2", "1-2:3:1", "2:1:2"]) == [(1, 3, 1), (2, 1, 1), (2, 1,
 expect lost_by(["all:all:all"]).size == 18
 
 test "brief and lasting outages end where they say" {
-  first = each(2, Int.max_value() - max_brief_rounds - 1)
-  last = first + each(0, max_brief_rounds - 1, max_brief_rounds)
-  pattern = Pattern([read_outage("1:2:{first}-{last}", 2)])
+  first = each(2, Int.max_value() - 33)
+  last = first + each(0, 31, 32)
+  pattern = Pattern(List.filled(each(1, 20), read_outage("1:2:{first}-{last}", 2)), 2)
   for round in first - 1..=last + 1 {
     expect pattern.loses(Transmission { sender: 1, receiver: 2, round }) == (first <= round <= last)
   }

@@ -132,7 +132,7 @@ fn build_mission(options: MissionOptions, outages: [Outage], early: Early? = non
     wishes: options.wishes,
     round_limit: options.rounds,
     ceiling: options.ceiling else early?.round else options.rounds,
-    losses: loss.Pattern(outages),
+    losses: loss.Pattern(outages, options.wishes.size),
     early,
   }
 }
@@ -173,9 +173,7 @@ spec fn has_options(mission: Mission, options: MissionOptions, early: Early?) ->
 }
 
 spec fn is_between_gliders(sent: Transmission, options: MissionOptions) -> Bool {
-  sent.sender != sent.receiver
-    and 1 <= sent.sender <= options.wishes.size
-    and 1 <= sent.receiver <= options.wishes.size
+  sent.sender != sent.receiver and sent.is_possible(options.wishes.size)
 }
 
 spec fn options_lose(texts: [Text], options: MissionOptions, sent: Transmission) -> Bool {

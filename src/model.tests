@@ -7,7 +7,8 @@ import ./loss
 import ./mission { Early, Mission }
 
 pub fn mission_of(wishes: [Choice], round_limit: Int, outages: Str = "") -> Mission {
-  losses = loss.Pattern(outages.words().map(text => loss.read_outage(text, wishes.size)))
+  losses =
+    loss.Pattern(outages.words().map(text => loss.read_outage(text, wishes.size)), wishes.size)
   Mission { wishes, round_limit, ceiling: round_limit, losses }
 }
 

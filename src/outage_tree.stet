@@ -1,93 +1,139 @@
-// Finds whether any of a list of outages covers a message, without looking at them all.
+// Finds whether any of a list of outages covers a message, without looking at them all. The tree
+// divides the fleet's links, and not the outages, so a search takes few steps however they overlap.
 import ./loss { Outage, Span, Transmission }
+import ./round_set { RoundSet }
 
-pub type OutageTree = leaf(List<Outage>) | fork(Branch, Branch)
+pub type OutageTree =
+  | few(List<Outage>)
+  | merged(RoundSet)  // The rounds of outages that each name every link of this tree.
+  // The links whose glider on that side is up to `middle`, and then the other links.
+  | halves(Side, middle: Int, OutageTree, OutageTree)
+  // The outages that name every glider on one side of this tree, and then the other outages.
+  | either(OutageTree, OutageTree)
 
-// `bounds` covers all that the tree does, so a search that misses it can skip the tree.
-pub type Branch { bounds: Outage, tree: OutageTree }
-  claim every sent: Transmission {
-    if any_covers(@tree.outages(), sent) { @bounds.covers(sent) }
-  }
+pub type Side = senders | receivers
 
-// Each level of the tree halves its outages along the next of these, so that the bounds get tight
-// in all three.
-pub type Axis = rounds | senders | receivers
+data Gliders { first: Int, last: Int }
 
-// This only affects speed.
-const max_leaf_size = 8
+// Every link from one of `senders` to one of `receivers`.
+data Links { senders: Gliders, receivers: Gliders }
+
+// These only trade memory for speed. They don't change what's lost.
+const max_few = 4
+const max_small_fleet = 8
 
 pub spec fn any_covers(outages: [Outage], sent: Transmission) -> Bool {
   any outage in outages { outage.covers(sent) }
 }
 
-pub spec fn OutageTree.outages(self) -> [Outage] {
+pub spec fn OutageTree.holds(self, sent: Transmission) -> Bool {
   match self {
-    :leaf(outages) => outages
-    :fork(left, right) => left.tree.outages() + right.tree.outages()
-  }
-}
-
-pub fn OutageTree.new(outages: [Outage], axis: Axis = :rounds) -> OutageTree {
-  claim every sent: Transmission {
-    any_covers(result.outages(), sent) == any_covers(outages, sent)
-  }
-
-  if outages.size <= max_leaf_size { return :leaf(copy outages) }
-
-  var sorted = copy outages
-  sorted.sort_by_int(outage => span_along(axis, outage).first)
-  middle = sorted.size / 2
-  :fork(Branch(sorted[..middle], next_axis(axis)), Branch(sorted[middle..], next_axis(axis)))
-}
-
-fn span_along(axis: Axis, outage: Outage) -> Span {
-  match axis {
-    :rounds => outage.rounds
-    :senders => outage.senders
-    :receivers => outage.receivers
-  }
-}
-
-table next_axis(axis: Axis) -> Axis {
-  :rounds    => :senders
-  :senders   => :receivers
-  :receivers => :rounds
-}
-
-fn Branch.new(outages: [Outage], axis: Axis) -> Branch {
-  require not outages.is_empty()
-
-  claim every sent: Transmission {
-    any_covers(result.tree.outages(), sent) == any_covers(outages, sent)
-  }
-
-  var bounds = outages[0]
-  for at, outage in outages {
-    invariant every sent: Transmission {
-      if any_covers(outages[..at], sent) { bounds.covers(sent) }
+    :few(outages) => any_covers(outages, sent)
+    :merged(rounds) => rounds.has(sent.round)
+    :halves(side, middle, low, high) => if glider_on(side, sent) <= middle {
+      low.holds(sent)
+    } else {
+      high.holds(sent)
     }
-
-    bounds = Outage {
-      senders: enclosing(bounds.senders, outage.senders),
-      receivers: enclosing(bounds.receivers, outage.receivers),
-      rounds: enclosing(bounds.rounds, outage.rounds),
-    }
+    :either(wide, rest) => wide.holds(sent) or rest.holds(sent)
   }
-
-  Branch { bounds, tree: OutageTree(outages, axis) }
-}
-
-fn enclosing(a: Span, b: Span) -> Span {
-  last = if a.last is some(a_last) and b.last is some(b_last) { max(a_last, b_last) } else { none }
-  Span { first: min(a.first, b.first), last }
 }
 
 pub fn OutageTree.covers(self, sent: Transmission) -> Bool {
-  claim result == any_covers(@outages(), sent)
+  claim result == @holds(sent)
 
   match self {
-    :leaf(outages) => outages.any(outage => outage.covers(sent))
-    :fork(left, right) => (left.bounds.covers(sent) and left.tree.covers(sent))
-      or (right.bounds.covers(sent) and right.tree.covers(sent))
+    :few(outages) => outages.any(outage => outage.covers(sent))
+    :merged(rounds) => rounds.has(sent.round)
+    :halves(side, middle, low, high) => if glider_on(side, sent) <= middle {
+      low.covers(sent)
+    } else {
+      high.covers(sent)
+    }
+    :either(wide, rest) => wide.covers(sent) or rest.covers(sent)
   }
+}
+
+pub fn OutageTree.new(outages: [Outage], fleet_size: Size) -> OutageTree {
+  claim every sent: Transmission {
+    if sent.is_possible(fleet_size) { result.holds(sent) == any_covers(outages, sent) }
+  }
+
+  fleet = Gliders { first: 1, last: fleet_size }
+  every_outage = List<Size>.filled_by(outages.size, at => at)
+  build(outages, every_outage, Links { senders: fleet, receivers: fleet }, fleet_size)
+}
+
+// `chosen` has positions in `outages`, since copies at every level would take too much memory.
+fn build(outages: [Outage], chosen: [Size], links: Links, fleet_size: Size) -> OutageTree {
+  proved require every at in chosen { at < outages.size }
+
+  claim every sent: Transmission {
+    if links.has(sent) {
+      result.holds(sent) == any at in chosen { outages[at].covers(sent) }
+    }
+  }
+
+  if chosen.size <= max_few { return :few(chosen.map(at => outages[at])) }
+  side: Side = if not chosen.all(at => names_all(outages[at], :senders, links)) {
+    :senders
+  } else if not chosen.all(at => names_all(outages[at], :receivers, links)) {
+    :receivers
+  } else {
+    return :merged(RoundSet(chosen.map(at => outages[at].rounds)))
+  }
+
+  // A search is quickest if a link's outages are all in one place, but a large fleet has too many
+  // links to repeat a wide outage for each.
+  if fleet_size > max_small_fleet and chosen.any(at => names_all(outages[at], side, links)) {
+    wide = chosen.filter(at => names_all(outages[at], side, links))
+    rest = chosen.filter(at => not names_all(outages[at], side, links))
+    return :either(build(outages, wide, links, fleet_size), build(outages, rest, links, fleet_size))
+  }
+
+  gliders = links.on(side)
+  middle = (gliders.first + gliders.last) / 2
+  low = links.with_only(side, Gliders { ..gliders, last: middle })
+  high = links.with_only(side, Gliders { ..gliders, first: middle + 1 })
+  :halves(
+    side,
+    middle,
+    build(outages, chosen.filter(at => names_any(outages[at], side, low)), low, fleet_size),
+    build(outages, chosen.filter(at => names_any(outages[at], side, high)), high, fleet_size),
+  )
+}
+
+fn names_all(outage: Outage, side: Side, links: Links) -> Bool {
+  span_on(side, outage).has(links.on(side).first) and span_on(side, outage).has(links.on(side).last)
+}
+
+fn names_any(outage: Outage, side: Side, links: Links) -> Bool {
+  first = max(span_on(side, outage).first, links.on(side).first)
+  first <= links.on(side).last and span_on(side, outage).has(first)
+}
+
+fn span_on(side: Side, outage: Outage) -> Span {
+  if side == :senders { outage.senders } else { outage.receivers }
+}
+
+fn glider_on(side: Side, sent: Transmission) -> Int {
+  if side == :senders { sent.sender } else { sent.receiver }
+}
+
+fn Links.on(self, side: Side) -> Gliders {
+  if side == :senders { @senders } else { @receivers }
+}
+
+fn Links.with_only(self, side: Side, gliders: Gliders) -> Links {
+  if side == :senders {
+    Links { ..self, senders: gliders }
+  } else {
+    Links { ..self, receivers: gliders }
+  }
+}
+
+spec fn Links.has(self, sent: Transmission) -> Bool {
+  @senders.first <= sent.sender <= @senders.last
+    and @receivers.first <= sent.receiver <= @receivers.last
+    and sent.round >= 1
 }

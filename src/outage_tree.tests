@@ -20,10 +20,44 @@ test "a tree covers just what one of its outages does" (count: Count, seed: Int)
     })
   }
 
-  tree = OutageTree(outages)
+  tree = OutageTree(outages, highest)
   for sender in 1..=highest {
     for receiver in 1..=highest {
       for round in 1..=highest + 2 {
+        sent = Transmission { sender, receiver, round }
+        expect tree.covers(sent) == outages.any(outage => outage.covers(sent))
+      }
+    }
+  }
+}
+
+// These are on both sides of `max_small_fleet`.
+type FleetSize = Int where 2 <= it <= 12
+
+fn draw_gliders(edit rng: random.Rng, fleet_size: Int) -> Span {
+  first = 1 + rng.below(fleet_size)
+  Span {
+    first,
+    last: if rng.below(3) == 0 { none } else { first + rng.below(fleet_size - first + 1) },
+  }
+}
+
+// So many name the same links that their rounds are merged, at every level of the tree.
+test "so does a tree of many brief outages of wide groups" (fleet_size: FleetSize, seed: Int) {
+  var rng = random.new(seed), outages = List<Outage>()
+  for _ in 0..300 {
+    first = 1 + rng.below(200)
+    outages.push(Outage {
+      senders: draw_gliders(edit rng, fleet_size),
+      receivers: draw_gliders(edit rng, fleet_size),
+      rounds: Span { first, last: first + rng.below(3) },
+    })
+  }
+
+  tree = OutageTree(outages, fleet_size)
+  for sender in 1..=fleet_size {
+    for receiver in 1..=fleet_size {
+      for round in 1..=203 {
         sent = Transmission { sender, receiver, round }
         expect tree.covers(sent) == outages.any(outage => outage.covers(sent))
       }
