@@ -94,7 +94,7 @@ fn read_mission(options: MissionOptions, early: Early?) -> Mission {
   // losses.
   claim if succeeds {
     every sent: Transmission {
-      if is_between_gliders(sent, options) {
+      if is_sent(sent, options) {
         result.delivers(sent.sender - 1, sent.receiver - 1, sent.round)
           == not (options_lose(options.lose, options, sent)
             or any read_lines(_) returned lines { lines_lose(lines, options, sent) })
@@ -114,7 +114,7 @@ fn read_record(file: cli.FileOrDash, options: MissionOptions, common: [Outage]) 
   claim if succeeds {
     any read_lines(_) returned lines {
       every sent: Transmission {
-        if is_between_gliders(sent, options) {
+        if is_sent(sent, options) {
           result.delivers(sent.sender - 1, sent.receiver - 1, sent.round)
             == not (any_covers(common, sent) or lines_lose(lines, options, sent))
         }
@@ -156,12 +156,18 @@ fn add_file(edit outages: List<Outage>, file: cli.FileOrDash, options: MissionOp
   lines = read_lines(file)
   for at, line in lines {
     invariant every sent: Transmission {
-      any_covers(outages, sent)
-        == (any_covers(old outages, sent) or lines_lose(lines[..at], options, sent))
+      if is_sent(sent, options) {
+        any_covers(outages, sent)
+          == (any_covers(old outages, sent) or lines_lose(lines[..at], options, sent))
+      }
     }
 
     text = without_comment(line)
-    if not text.is_empty() { outages.push(read_outage(text, options, place_in(file, at))) }
+    if text.is_empty() { continue }
+
+    // Every line is checked, but a log can go on long after the deadline, and that part isn't kept.
+    outage = read_outage(text, options, place_in(file, at))
+    if outage.rounds.first <= options.rounds { outages.push(outage) }
   }
 }
 
@@ -172,8 +178,10 @@ spec fn has_options(mission: Mission, options: MissionOptions, early: Early?) ->
     and mission.early == early
 }
 
-spec fn is_between_gliders(sent: Transmission, options: MissionOptions) -> Bool {
-  sent.sender != sent.receiver and sent.is_possible(options.wishes.size)
+spec fn is_sent(sent: Transmission, options: MissionOptions) -> Bool {
+  sent.sender != sent.receiver
+    and sent.is_possible(options.wishes.size)
+    and sent.round <= options.rounds
 }
 
 spec fn options_lose(texts: [Text], options: MissionOptions, sent: Transmission) -> Bool {

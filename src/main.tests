@@ -571,6 +571,15 @@ test "a loss file that's missing or mistaken is refused" with scenarios {
   })
 }
 
+test "a mistaken line is refused, even if it's about rounds after the deadline" with scenarios {
+  command = each("sweep -f", "dive -f", "plan --goal 90 -f", "plan --goal 90 --record")
+  with_tool(() => {
+    write_file("late.txt", "1:2:3\n1:3:500-531\n")
+    expect run_command("{command} late.txt --rounds 6 surface surface")
+      == refused("late.txt, line 2: it names a glider that isn't in the fleet")
+  })
+}
+
 fn refused_line_break(line_number: Int) -> CommandResult {
   refused("losses, line {line_number}: a line has to end with LF or CR LF")
 }
@@ -740,6 +749,24 @@ test "without one, it finds the highest ceiling, and every record gets the other
     write_file("calm.txt", "")
     expect run_command("{command} {records} surface surface surface", input: "all:all:5-8\n")
       == printed(expected)
+  })
+}
+
+test "a record may repeat itself, go on after the deadline and be named twice" with scenarios {
+  expected = """
+    3 gliders, goal 75%
+
+    record   rounds  ceiling  all surface  disagreement  goal
+    log.txt  10      8        6/8          0/8           met
+    log.txt  10      8        6/8          0/8           met
+
+    use --rounds 10 --ceiling 8, which risks disagreement at most 1/8
+    """
+  log = "1:all:3-4\nall:1:3-4\n1:all:3-4\nall:1:4-5\n2:3:9-40\nall:all:11-\n1:2:500-531\n"
+  command = "plan --rounds 10 --goal 75 --record log.txt --record log.txt"
+  with_tool(() => {
+    write_file("log.txt", log)
+    expect run_command("{command} surface surface surface") == printed(expected)
   })
 }
 
