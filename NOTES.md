@@ -25,7 +25,7 @@ None.
 - No message is late. It arrives intact in the round that it was sent in, or never.
 - A mission needs at least two gliders and one round. Neither has an upper limit.
 - A loss that names a glider outside the fleet, or only a glider's link to itself, is refused.
-- A loss in rounds after the deadline is allowed, and changes nothing.
+- A loss in rounds after the deadline is allowed, and changes nothing, but a bad one is refused.
 - Losses may overlap, and a message is counted as lost only once.
 - A loss file's lines end with LF or CR LF. Any other line break inside a line is refused, even in
   a comment, where it could hide a loss. The last line needs no line break.
@@ -39,7 +39,9 @@ None.
 - `--goal` is a whole percentage from 1 to 100, and is compared with no rounding, so 2/3 misses 67.
 - A record that's unreadable or malformed is refused as a loss file is, and nothing is printed.
 - Standard input can be named only once, among the records and `--loss-file`. `/dev/stdin` and
-  `/dev/fd/0` count as naming it, as `-` does.
+  `/dev/fd/0` count as naming it, as `-` does. Nor can any pipe be named twice, by any names. The
+  refusal gives one of the names, and comes before anything is read. An ordinary file can be named
+  any number of times.
 - A plan shows a control character in a record's name as U+FFFD, so that it can't break the table.
 - The exit code is 0 even if the fleet splits or no setting meets the goal, 2 for bad input, and 3
   if output couldn't be written. That includes the help, and a reader that leaves early, as with

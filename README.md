@@ -154,7 +154,8 @@ line like `all:all:501-`, which loses everything after its 500 rounds.
 
 `--lose` and `--loss-file` are added to every record. A record of `-` is standard input, and with no
 `--record` there's one empty one, named `(none)`. If no setting serves a record, its row says
-`MISSED`, and shows `--rounds` with the given ceiling, or 1. Then nothing is advised.
+`MISSED`, and shows `--rounds` with the given ceiling, or 1. Then nothing is advised. A pipe
+can only be read once, so naming one twice, among the records and `--loss-file`, is refused.
 
 A plan plays one dive for each record. Twenty records of 10,000 rounds for six gliders, with 30% of
 the messages lost, take about two seconds.

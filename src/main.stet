@@ -57,15 +57,6 @@ data PlanOptions {
   goal: Goal,                     // the least chance that all surface, as a percentage
   records: List<cli.FileOrDash>,  // the losses of one past deployment, written like a loss file
 }
-  where reads_stdin_at_most_once(records, mission.loss_file),
-    "standard input is named twice, among --record and --loss-file"
-
-// A second reader would find it empty, and take that for a network that loses nothing.
-fn reads_stdin_at_most_once(records: [cli.FileOrDash], loss_file: cli.FileOrDash?) -> Bool {
-  records.count(record => is_stdin(record)) + Int(loss_file is some(file) and is_stdin(file)) <= 1
-}
-
-fn is_stdin(file: cli.FileOrDash) -> Bool { file.text() is "-" | "/dev/stdin" | "/dev/fd/0" }
 
 Command is cli.Cli
 SweepOptions is cli.Cli { early as "--early GLIDER:ROUND" }
@@ -231,6 +222,36 @@ fn is_line_break(char: Char) -> Bool {
 
 fn place_in(file: cli.FileOrDash, at: Size) -> Text { "{file.text()}, line {at + 1}" }
 
+// A second reader would find a pipe empty, and take that for a network that loses nothing. This
+// opens none of them, since a named pipe would wait for a writer.
+fn refuse_repeated_streams(options: PlanOptions) {
+  var files = copy options.records
+  if options.mission.loss_file is some(file) { files.push(file) }
+
+  if files.filter(file => is_stdin(file)) is [_, second, ..] {
+    fail named_twice(second, "standard input")
+  }
+
+  var pipes = Set<(Int, Int)>()
+  for file in files {
+    pipe = pipe_identity(file) else continue
+    if not pipes.add(pipe) { fail named_twice(file, "this pipe") }
+  }
+}
+
+// Returns the device and the inode, which are the same by any name, or none if it isn't a pipe.
+fn pipe_identity(file: cli.FileOrDash) -> (Int, Int)? {
+  // A name that can't be looked up can't be opened either, and is refused when it's read.
+  found = io.stat(file.path() else "/dev/stdin") catch _ { return none }
+  if found is some(stat) and stat.kind == :pipe { (stat.device, stat.inode) } else { none }
+}
+
+fn is_stdin(file: cli.FileOrDash) -> Bool { file.text() is "-" | "/dev/stdin" | "/dev/fd/0" }
+
+fn named_twice(file: cli.FileOrDash, what: Str) -> BadInput {
+  BadInput { message: "{file.text()}: {what} is named twice, among --record and --loss-file" }
+}
+
 // All output goes through `write_stdout`, which fails if the reader has gone. The other ways to
 // print would end the program there, with an exit code that isn't ours.
 fn run() {
@@ -338,6 +359,7 @@ fn run_plan(options: PlanOptions) {
     :shortest_deadline
   }
 
+  refuse_repeated_streams(options)
   common = read_outages(options.mission)
 
   // Each record is dropped once it's judged, so many take no more memory than one.

@@ -804,17 +804,17 @@ test "a record that's missing or mistaken is refused, and nothing is printed" wi
 }
 
 test "standard input can't be named twice" with scenarios {
-  files = each(
-    "--record - --record -",
-    "--record - -f -",
-    "-f - --record calm --record -",
-    "--record - --record /dev/stdin",
-    "-f /dev/fd/0 --record -",
+  (files, name) = each(
+    ("--record - --record -", "-"),
+    ("--record - -f -", "-"),
+    ("-f - --record calm --record -", "-"),
+    ("--record - --record /dev/stdin", "/dev/stdin"),
+    ("-f /dev/fd/0 --record -", "/dev/fd/0"),
   )
   with_tool(() => {
     write_file("calm", "")
     expect run_command("plan -r 3 --goal 50 {files} surface surface", input: "1:2:1\n")
-      == refused("standard input is named twice, among --record and --loss-file (see --help)")
+      == refused("{name}: standard input is named twice, among --record and --loss-file")
   })
 }
 
