@@ -523,6 +523,26 @@ test "--early takes one glider of the fleet and one round of the mission, once" 
   })
 }
 
+const bad_early = "--early must be GLIDER:ROUND, each a single number counting from 1 (see --help)"
+
+test "a space in the value of --early is blamed on --early" with scenarios {
+  command = "{each("sweep", "dive")} --rounds 6 --early {each("2 4", "2: 4", "2 :4")}"
+  with_tool(() => {
+    expect run_command("{command} surface surface surface") == refused(bad_early)
+  })
+}
+
+fn refused_wish(word: Str) -> CommandResult {
+  refused("WISH has to be one of surface, stay, and not \"{word}\" (see --help)")
+}
+
+test "a word that isn't a wish is quoted" with scenarios {
+  with_tool(() => {
+    expect run_command("dive --rounds 6 --early 2:4 surface surfce surface")
+      == refused_wish("surfce")
+  })
+}
+
 test "neither the ceiling nor the threshold may be above the early glider's round" with scenarios {
   mission = "--rounds 6 --early 2:4 surface surface"
   with_tool(() => {
