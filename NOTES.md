@@ -34,6 +34,8 @@ None.
   ceiling.
 - `--early` takes one glider in the fleet and one round from 1 to `--rounds`, both in plain digits.
   Anything else is refused, and so is `--early` in a plan.
+- A malformed `--early` or `--lose` is reported before a mistake in the wishes, which it may have
+  caused. Otherwise the first word that isn't a wish is quoted.
 - Only `--lose` and `--record` may be repeated.
 - No fraction is reduced: each is a count of thresholds over the ceiling, as in `0/6`.
 - `--goal` is a whole percentage from 1 to 100, and is compared with no rounding, so 2/3 misses 67.

@@ -48,7 +48,7 @@ pub fn parse_number(text: Str) -> Int? {
 }
 
 // Reads FROM:TO:ROUNDS, as in "1:all:4-".
-fn parse_outage(text: Str) -> Outage? {
+pub fn parse_outage(text: Str) -> Outage? {
   [senders, receivers, rounds] = text.split(':').list() else return none
   Outage {
     senders: try parse_span(senders),
