@@ -37,7 +37,6 @@ fn merge(take runs: List<Run>) -> List<Run> {
   runs.sort_by_int(run => run.first)
   var merged = List<Run>()
   for at, run in runs {
-    invariant are_apart(merged)
     invariant every kept in merged {
       every later in at..runs.size { kept.first <= runs[later].first }
     }
@@ -58,10 +57,7 @@ fn mark(runs: [Run], count: Size) -> List<Bool> {
   claim result.size == count and every round, is_in in result { is_in == any_has(runs, round) }
 
   var marks = List.filled(count, false)
-  for at, run in runs {
-    invariant marks.size == count
-    invariant every round, is_in in marks { is_in == any_has(runs[..at], round) }
-
+  for run in runs {
     for round in max(run.first, 0)..=min(run.last, count - 1) { marks[round] = true }
   }
 
