@@ -92,7 +92,7 @@ fn build(outages: [Outage], chosen: [Size], links: Links, fleet_size: Size) -> O
   }
 
   gliders = links.on(side)
-  middle = (gliders.first + gliders.last) / 2
+  middle = best_cut(outages, chosen, side, gliders)
   low = links.with_only(side, Gliders { ..gliders, last: middle })
   high = links.with_only(side, Gliders { ..gliders, first: middle + 1 })
   :halves(
@@ -101,6 +101,23 @@ fn build(outages: [Outage], chosen: [Size], links: Links, fleet_size: Size) -> O
     build(outages, chosen.filter(at => names_any(outages[at], side, low)), low, fleet_size),
     build(outages, chosen.filter(at => names_any(outages[at], side, high)), high, fleet_size),
   )
+}
+
+// Returns the last glider of the lower half. It's as central as it can be while still being at the
+// edge of an outage, so that many lines which name the same group aren't cut to pieces.
+fn best_cut(outages: [Outage], chosen: [Size], side: Side, gliders: Gliders) -> Int {
+  center = (gliders.first + gliders.last) / 2
+  var best: Int? = none
+  for at in chosen {
+    span = span_on(side, outages[at])
+    for cut in [span.first - 1, span.last else gliders.last] {
+      if not (gliders.first <= cut < gliders.last) { continue }
+      if cut == center { return cut }
+      if best is not some(rival) or (cut - center).abs() < (rival - center).abs() { best = cut }
+    }
+  }
+
+  best else center
 }
 
 fn names_all(outage: Outage, side: Side, links: Links) -> Bool {

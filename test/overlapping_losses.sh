@@ -23,6 +23,11 @@ for round in $(seq 3000); do echo "1:all:$round-"; echo "all:1:$round-"; done > 
 head -n 2 long > short
 compare 3 sweep --rounds 3000
 
+pattern='a group of a large fleet is reported dead again and again'
+echo 2-499:2-499:2- > short
+yes 2-499:2-499:2- | head -n 2000000 > long
+compare 500 sweep --rounds 2
+
 # Draws $3 lines for $1 gliders and $2 rounds. They take every form, and between them they lose
 # every message to or from the glider $4, except in each round that's a multiple of $5.
 draw() {
