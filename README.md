@@ -59,7 +59,12 @@ line, where `#` starts a comment. `-` is standard input.
 
 A sweep's time grows with the rounds times the ceiling, and with the cube of the gliders. With the
 default ceiling, three gliders and 3,000 rounds take about a second, and 20,000 rounds take 40
-seconds. A loss file with many thousands of lines can make that a few times as long.
+seconds. A loss file can make that about twice as long, however its lines overlap or repeat.
+
+Lines about rounds after the deadline are checked, and cost nothing more. An 11 MB log for six
+gliders takes a fraction of a second to read, and about 100 MB of memory if the mission uses all of
+it. A log that names many different wide ranges of a large fleet takes more: 600,000 such lines for
+100 gliders take three seconds and 500 MB.
 
 ## Letting a deep glider decide early
 A deep glider takes longer to climb, so it has to decide sooner. In a sweep or a dive,
@@ -100,8 +105,8 @@ test. Here glider 3 stays, at level 2, so gliders 1 and 2 stay too, though they 
     threshold  outcome   surface  stay
     3          all stay  -        1 2 3
 
-The fleet can only split if some glider misses the news, and the 1-in-N bound holds even then. `plan`
-doesn't take `--early`, so its advice is for gliders that all decide at the deadline.
+The fleet can only split if some glider misses the news, and the 1-in-N bound holds even then.
+`plan` doesn't take `--early`, so its advice is for gliders that all decide at the deadline.
 
 ## Planning a mission
 `plan` finds a deadline and a ceiling with which all surface at least `--goal` percent of the time.
@@ -200,10 +205,11 @@ Proved of the commands, with the place where each proof stops:
 The proofs are about runs that finish. Overflow, and the few indexes and preconditions that aren't
 proved, are checked at run time.
 
-Also only tested: reading the command line, including `GLIDER:ROUND`, and choosing the command, the
-printed count of lost messages, the text of a dive, and the exit codes, including that for output
-that can't be written. Tests compare the simulation, and printed sweeps and dives, with a separate
-model, on random missions whose losses take every form. They also compare the simulation with it on
-every loss pattern for 2 gliders with 5 rounds and for 3 gliders with 2, with every choice of early
-glider and round. Printed plans are compared with the printed sweeps of every setting. Speed isn't
-proved: scripts time some long loss files and records.
+Also only tested: reading the command line, including `GLIDER:ROUND` and what a slip is blamed on,
+choosing the command, refusing a pipe that's named twice, the printed count of lost messages, the
+text of a dive, and the exit codes, including that for output that can't be written. Tests compare
+the simulation, and printed sweeps and dives, with a separate model, on random missions whose losses
+take every form. They also compare the simulation with it on every loss pattern for 2 gliders with 5
+rounds and for 3 gliders with 2, with every choice of early glider and round. Printed plans are
+compared with the printed sweeps of every setting. Speed and memory aren't proved: scripts time long
+and overlapping loss files and records, and tests limit the memory that a log's losses take.

@@ -129,7 +129,7 @@ fn build_mission(options: MissionOptions, outages: [Outage], early: Early? = non
   }
 }
 
-// Reads those of --lose and --loss-file.
+// Reads those of --lose and --loss-file, which may leave out any that start after the deadline.
 fn read_outages(options: MissionOptions) -> List<Outage> {
   var outages = List<Outage>()
   for at, text in options.lose {

@@ -2,7 +2,7 @@ import random
 import tasks
 import ./model { all_messages, draw_request, mission_of }
 
-// These reach gliders with two digits, and outages that are too long to be filed by round.
+// These reach gliders with two digits, and long outages.
 type LargerFleet = Int where 2 <= it <= 12
 type ManyRounds = Int where 1 <= it <= 100
 
