@@ -37,13 +37,7 @@ test "a log of 32-round outages takes little memory" {
   expect expect_modest_memory(6, 20_000, lines) succeeds
 }
 
-type OutageLength = Int where 1 <= it <= 1_000_000
-
-test "so does any log, whatever its outages' length and whichever links they name" (
-  fleet_size: LargerFleet,
-  length: OutageLength,
-  seed: Int,
-) {
+fn draw_log(fleet_size: Int, round_limit: Int, length: Int, seed: Int) -> List<Text> {
   var rng = random.new(seed), lines = List<Text>()
   for _ in 0..10_000 {
     sender = 1 + rng.below(fleet_size - 1)
@@ -56,9 +50,27 @@ test "so does any log, whatever its outages' length and whichever links they nam
       else => "all:all"
     }
 
-    start = 1 + rng.below(1_000_000)
+    start = 1 + rng.below(round_limit)
     lines.push("{links}:{start}-{start + length - 1}")
   }
 
+  lines
+}
+
+type OutageLength = Int where 1 <= it <= 1_000_000
+
+test "so does any log, whatever its outages' length and whichever links they name" (
+  fleet_size: LargerFleet,
+  length: OutageLength,
+  seed: Int,
+) {
+  lines = draw_log(fleet_size, 1_000_000, length, seed)
   expect expect_modest_memory(fleet_size, 1_000_000, lines) succeeds
+}
+
+test "so do a small fleet's brief, wide outages, however sparse they are" {
+  fleet_size = each(2, 4, 8)
+  round_limit = each(1_000, 10_000, 40_000, 180_000, 1_000_000)
+  lines = draw_log(fleet_size, round_limit, 1, 0)
+  expect expect_modest_memory(fleet_size, round_limit, lines) succeeds
 }

@@ -21,6 +21,8 @@ data Links { senders: Gliders, receivers: Gliders }
 // These only trade memory for speed. They don't change what's lost.
 const max_few = 4
 const max_small_fleet = 8
+const spare_bytes = 100_000
+const spare_bytes_per_outage = 64
 
 pub spec fn any_covers(outages: [Outage], sent: Transmission) -> Bool {
   any outage in outages { outage.covers(sent) }
@@ -61,11 +63,20 @@ pub fn OutageTree.new(outages: [Outage], fleet_size: Size) -> OutageTree {
 
   fleet = Gliders { first: 1, last: fleet_size }
   every_outage = List<Size>.filled_by(outages.size, at => at)
-  build(outages, every_outage, Links { senders: fleet, receivers: fleet }, fleet_size)
+  every_link = Links { senders: fleet, receivers: fleet }
+  build(outages, every_outage, every_link, is_cheap_to_repeat(outages, fleet_size))
+}
+
+// A search is quickest if a wide outage is repeated for each of its links. That takes time for each
+// link, and a byte or two for each link and round, up to the last round in which an outage starts.
+fn is_cheap_to_repeat(outages: [Outage], fleet_size: Size) -> Bool {
+  if not (1 <= fleet_size <= max_small_fleet) { return false }
+  rounds = (spare_bytes + spare_bytes_per_outage * outages.size) / (fleet_size * fleet_size)
+  outages.all(outage => outage.rounds.first <= rounds)
 }
 
 // `chosen` has positions in `outages`, since copies at every level would take too much memory.
-fn build(outages: [Outage], chosen: [Size], links: Links, fleet_size: Size) -> OutageTree {
+fn build(outages: [Outage], chosen: [Size], links: Links, may_repeat: Bool) -> OutageTree {
   proved require every at in chosen { at < outages.size }
 
   claim every sent: Transmission {
@@ -83,12 +94,10 @@ fn build(outages: [Outage], chosen: [Size], links: Links, fleet_size: Size) -> O
     return :merged(RoundSet(chosen.map(at => outages[at].rounds)))
   }
 
-  // A search is quickest if a link's outages are all in one place, but a large fleet has too many
-  // links to repeat a wide outage for each.
-  if fleet_size > max_small_fleet and chosen.any(at => names_all(outages[at], side, links)) {
+  if not may_repeat and chosen.any(at => names_all(outages[at], side, links)) {
     wide = chosen.filter(at => names_all(outages[at], side, links))
     rest = chosen.filter(at => not names_all(outages[at], side, links))
-    return :either(build(outages, wide, links, fleet_size), build(outages, rest, links, fleet_size))
+    return :either(build(outages, wide, links, may_repeat), build(outages, rest, links, may_repeat))
   }
 
   gliders = links.on(side)
@@ -98,8 +107,8 @@ fn build(outages: [Outage], chosen: [Size], links: Links, fleet_size: Size) -> O
   :halves(
     side,
     middle,
-    build(outages, chosen.filter(at => names_any(outages[at], side, low)), low, fleet_size),
-    build(outages, chosen.filter(at => names_any(outages[at], side, high)), high, fleet_size),
+    build(outages, chosen.filter(at => names_any(outages[at], side, low)), low, may_repeat),
+    build(outages, chosen.filter(at => names_any(outages[at], side, high)), high, may_repeat),
   )
 }
 
