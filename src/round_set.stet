@@ -3,8 +3,11 @@ import ./loss { Span }
 
 data Run { first: Int, last: Int }
 
-// A round is looked up in `marks` if that reaches so far, and otherwise searched for in `runs`.
-pub type RoundSet { marks: List<Bool>, runs: List<Run> }
+type Width = Int where it >= 1
+
+// Each mark says whether the set has any of `width` rounds, which spares most searches of `runs`.
+// If that's a single round, the mark is the answer, so only the runs beyond the marks are kept.
+pub type RoundSet { width: Width, marks: List<Bool>, runs: List<Run> }
   claim are_apart(@runs)
 
 // This many take the same memory as a run. It doesn't change what's in a set.
@@ -26,8 +29,13 @@ pub fn RoundSet.new(spans: [Span]) -> RoundSet {
   }
 
   runs = merge(spans.map(span => Run { first: span.first, last: span.last else Int.max_value() }))
-  marked = min(max_marks_per_run * runs.size, max(runs.last()?.first else 0, 0))
-  RoundSet { marks: mark(runs, marked), runs: runs.filter(run => run.last >= marked) }
+  marked = max(runs.last()?.first else 0, 0)
+  width = 1 + marked / (1 + max_marks_per_run * runs.size)
+  RoundSet {
+    width,
+    marks: mark(runs, width, marked / width),
+    runs: runs.filter(run => width > 1 or run.last >= marked),
+  }
 }
 
 fn merge(take runs: List<Run>) -> List<Run> {
@@ -53,20 +61,30 @@ fn merge(take runs: List<Run>) -> List<Run> {
   merged
 }
 
-fn mark(runs: [Run], count: Size) -> List<Bool> {
-  claim result.size == count and every round, is_in in result { is_in == any_has(runs, round) }
+fn mark(runs: [Run], width: Width, count: Size) -> List<Bool> {
+  claim result.size == count and every at, is_marked in result {
+    is_marked == any run in runs { run.first / width <= at <= run.last / width }
+  }
 
   var marks = List.filled(count, false)
   for run in runs {
-    for round in max(run.first, 0)..=min(run.last, count - 1) { marks[round] = true }
+    for at in max(run.first / width, 0)..=min(run.last / width, count - 1) { marks[at] = true }
   }
 
   marks
 }
 
 pub fn RoundSet.has(self, round: Int) -> Bool {
-  claim result == (@marks.get(round) else any_has(@runs, round))
+  claim result
+    == if @marks.get(round / @width) is some(is_marked) {
+      is_marked and (@width == 1 or any_has(@runs, round))
+    } else {
+      any_has(@runs, round)
+    }
 
-  if @marks.get(round) is some(is_in) { return is_in }
+  if @marks.get(round / @width) is some(is_marked) and (@width == 1 or not is_marked) {
+    return is_marked
+  }
+
   @runs.get(@runs.partition_point(run => run.last < round)) is some(run) and run.first <= round
 }
