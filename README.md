@@ -59,7 +59,7 @@ line, where `#` starts a comment. `-` is standard input.
 
 A sweep's time grows with the rounds times the ceiling, and with the cube of the gliders. With the
 default ceiling, three gliders and 3,000 rounds take about a second, and 20,000 rounds take 40
-seconds. A loss file can make that about twice as long, however its lines overlap or repeat.
+seconds. A loss file can make that a few times as long, however its lines overlap or repeat.
 
 Lines about rounds after the deadline are checked, and cost nothing more. An 11 MB log for six
 gliders takes a fraction of a second to read, and about 100 MB of memory if the mission uses all of

@@ -1,6 +1,6 @@
 #!/bin/sh
-# Runs the built program, $PROGRAM, with losses that come through real pipes. A pipe can be read only
-# once, so a plan that names one twice has to be refused.
+# Runs the built program, $PROGRAM, with losses that come through real pipes. A pipe can be read
+# only once, so a plan that names one twice has to be refused.
 set -u
 
 plan() { timeout 10 "$PROGRAM" plan --rounds 6 --goal 90 "$@" surface surface > out 2> err; }
