@@ -965,3 +965,113 @@ test "a printed plan is what a pilot would find by sweeping every setting" (
     }
   })
 }
+
+test "the advised setting may split a record whose own row shows no disagreement" with scenarios {
+  expected = """
+    2 gliders, goal 90%
+
+    record    rounds  ceiling  all surface  disagreement  goal
+    late.txt  10      10       9/10         0/10          met
+    slow.txt  12      10       9/10         0/10          met
+
+    use --rounds 12 --ceiling 10, which risks disagreement at most 1/10
+    """
+  command = "plan --rounds 20 --ceiling 10 --goal 90 --record late.txt --record slow.txt"
+  with_tool(() => {
+    write_file("late.txt", "all:all:10-11\n1:2:12-\n")
+    write_file("slow.txt", "all:all:1-3\n")
+    expect run_command("{command} surface surface") == printed(expected)
+
+    sweep = run_command("sweep --rounds 12 --ceiling 10 --loss-file late.txt surface surface")
+    expect sweep.stdout.ends_with("\nchance of disagreement: 1/10\n")
+  })
+}
+
+test "a plan can advise a ceiling of 1, which puts no bound on a split" with scenarios {
+  expected = """
+    2 gliders, goal 90%
+
+    record  rounds  ceiling  all surface  disagreement  goal
+    (none)  20      1        1/1          0/1           met
+
+    use --rounds 20 --ceiling 1, which risks disagreement at most 1/1
+    """
+  with_tool(() => {
+    expect run_command("plan --rounds 20 --goal 90 --lose all:all:2- surface surface")
+      == printed(expected)
+
+    sweep = run_command("sweep --rounds 20 --ceiling 1 --lose 1:2:all surface surface")
+    expect sweep.stdout.ends_with("\nchance of disagreement: 1/1\n")
+  })
+}
+
+test "a loss file may mix leading zeros, comments, overlaps and rounds after the deadline"
+    with scenarios {
+  expected = """
+    10 gliders, 14 rounds, 312 of 1,260 messages lost
+
+    threshold  outcome      surface               stay
+    1-4        all surface  1 2 3 4 5 6 7 8 9 10  -
+    5          SPLIT        1 2 3 4 5 6 7 8 9     10
+    6-14       all stay     -                     1 2 3 4 5 6 7 8 9 10
+
+    chance that all surface: 4/14
+    chance of disagreement: 1/14
+    """
+  log = "# a fleet of ten\r\n01-04:05-:003-006\r\n2-6:all:5-7  # a ship passes\r\n\r\n"
+    + "all:10:9-\r\n10:1-3:2\r\n1-4:5-:4-5\r\n7:8:1-400\r\nall:all:6\r\n9-:1-2:11-12\r\n3:4:50-"
+  with_tool(() => {
+    expect run_command("sweep --rounds 14 --loss-file -{" surface".repeat(10)}", input: log)
+      == printed(expected)
+  })
+}
+
+test "the early glider's round may be the last, and then nobody hears of its decision"
+    with scenarios {
+  expected = """
+    glider 1 holds threshold 6, out of 1-10
+    glider 2 decides after round 10
+
+    round  1  levels  1  1  1  lost -
+    round  2  levels  2  2  2  lost -
+    round  3  levels  3  3  3  lost -
+    round  4  levels  4  4  3  lost 1:3 2:3
+    round  5  levels  4  4  3  lost 1:3 2:3
+    round  6  levels  4  4  5  lost -
+    round  7  levels  5  5  5  lost -
+    round  8  levels  6  5  6  lost 1:2 3:2
+    round  9  levels  6  5  6  lost 1:2 3:2
+    round 10  levels  6  5  6  lost 1:2 3:2
+
+    threshold  outcome  surface  stay
+    6          SPLIT    1 3      2
+    """
+  command = "dive -r 10 --early 2:10 -t 6 -l 1-2:3:4-5 -l all:2:8-"
+  with_tool(() => {
+    expect run_command("{command} surface surface surface") == printed(expected)
+  })
+}
+
+test "standard input can't be both the loss file and a record" with scenarios {
+  command = "plan --rounds 6 --goal 90 --loss-file - --record - surface surface"
+  with_tool(() => {
+    expect run_command(command, input: "1:2:1\n")
+      == refused("-: standard input is named twice, among --record and --loss-file")
+  })
+}
+
+test "a CR in a later line's comment is refused, with that line's number" with scenarios {
+  with_tool(() => {
+    write_file("modem.txt", "1:2:1\n# from the modem\r2:1:3\n")
+    expect run_command("sweep --rounds 3 --loss-file modem.txt surface surface")
+      == refused("modem.txt, line 2: a line has to end with LF or CR LF")
+  })
+}
+
+test "a space in the value of --lose is blamed on --lose" with scenarios {
+  expected = "expected FROM:TO:ROUNDS, each like 3, 2-5, 4- or all, counting from 1"
+  with_tool(() => {
+    expect run_command("sweep --rounds 6 --lose 1:2 3 surface surface")
+      == refused("--lose 1:2: {expected}")
+  })
+}
