@@ -1,6 +1,7 @@
 // These tests run the real main on a simulated machine.
 import server/scenarios { CommandResult, run_command, start_command, write_file }
 import ./forecast { Setting }
+import ./plan { Goal }
 import ./model {
   DozenRounds, FleetSize, Recipe, Request, World, all_messages, draw_request, settings_to_try,
 }
