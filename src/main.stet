@@ -11,37 +11,8 @@ import ./mission { Mission }
 import ./options { Command, DiveOptions, PlanOptions, SweepOptions }
 import ./plan { Search }
 import ./report
+import ./streams
 import ./sweep
-
-// A second reader would find a pipe empty, and take that for a network that loses nothing. This
-// opens none of them, since a named pipe would wait for a writer.
-fn refuse_repeated_streams(options: PlanOptions) {
-  var files = copy options.records
-  if options.mission.loss_file is some(file) { files.push(file) }
-
-  if files.filter(file => is_stdin(file)) is [_, second, ..] {
-    fail named_twice(second, "standard input")
-  }
-
-  var pipes = Set<(Int, Int)>()
-  for file in files {
-    pipe = pipe_identity(file) else continue
-    if not pipes.add(pipe) { fail named_twice(file, "this pipe") }
-  }
-}
-
-// Returns the device and the inode, which are the same by any name, or none if it isn't a pipe.
-fn pipe_identity(file: cli.FileOrDash) -> (Int, Int)? {
-  // A name that can't be looked up can't be opened either, and is refused when it's read.
-  found = io.stat(file.path() else "/dev/stdin") catch _ { return none }
-  if found is some(stat) and stat.kind == :pipe { (stat.device, stat.inode) } else { none }
-}
-
-fn is_stdin(file: cli.FileOrDash) -> Bool { file.text() is "-" | "/dev/stdin" | "/dev/fd/0" }
-
-fn named_twice(file: cli.FileOrDash, what: Str) -> BadInput {
-  BadInput { message: "{file.text()}: {what} is named twice, among --record and --loss-file" }
-}
 
 // All output goes through `write_stdout`, which fails if the reader has gone. The other ways to
 // print would end the program there, with an exit code that isn't ours.
@@ -156,7 +127,7 @@ fn run_plan(options: PlanOptions) {
     :shortest_deadline
   }
 
-  refuse_repeated_streams(options)
+  streams.refuse_repeats(options)
   common = gather_outages(options.mission)
 
   // Each record is dropped once it's judged, so many take no more memory than one.
