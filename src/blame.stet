@@ -1,11 +1,14 @@
 // Finds the real mistake in a command line whose wishes were refused. They're checked first, but a
 // space in an option's value adds a word to them, and a forgotten value takes one away.
+import cli
 import ./loss { Mistake, parse_outage }
 import ./mission { Early }
 
-// `stray` is the position in `words` of one that isn't a wish. Returns none if there's no more to
-// say than that the wishes are too few.
-pub fn explain_wishes(words: [Text], stray: Int?) -> Text? {
+// Returns a message to show in place of the error's, or none if the error's own is right.
+pub fn real_mistake(error: cli.Error) -> Text? {
+  if error.name.unquoted() != "WISH" { return none }
+
+  words = Env.args().map(word => "{word}")
   if values_of("--early", words).any(value => Early.read(value) is none) {
     return "--early {Early.misfit} (see --help)"
   }
@@ -14,7 +17,9 @@ pub fn explain_wishes(words: [Text], stray: Int?) -> Text? {
     if parse_outage(value) is none { return "--lose {value}: {Mistake.malformed.message}" }
   }
 
-  "WISH has to be one of surface, stay, and not \"{words[try stray]}\" (see --help)"
+  // The options are right, so either the wishes are too few, or one of the words isn't a wish.
+  if error.reason != :invalid_choice { return none }
+  "WISH has to be one of surface, stay, and not \"{words[try error.position]}\" (see --help)"
 }
 
 // A value is the word after its option, or is joined to it, as in `--lose=1:2:3` and `-l1:2:3`.

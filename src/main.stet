@@ -18,12 +18,7 @@ import ./sweep
 // print would end the program there, with an exit code that isn't ours.
 fn run() {
   command = cli.read<Command>("gliders", reject_repeats: true, prints_help: false) catch e {
-    if e.name.unquoted() == "WISH" {
-      words = Env.args().map(word => "{word}")
-      stray = if e.reason == :invalid_choice { e.position } else { none }
-      if blame.explain_wishes(words, stray) is some(message) { fail BadInput { message } }
-    }
-
+    if blame.real_mistake(e) is some(message) { fail BadInput { message } }
     if e.reason != :help { fail e }
     return io.write_stdout(e.help.map(line => "{line}\n").join(""))
   }
