@@ -32,29 +32,30 @@ pub fn read_mission(options: MissionOptions, early: Early?) -> Mission {
   build_mission(options, gather_outages(options), early)
 }
 
-// `common` has the outages that are added to every record.
-pub fn read_record(file: cli.FileOrDash, options: MissionOptions, common: [Outage]) -> Mission {
+// `common` has the outages that are added to every record. A record of none adds no more.
+pub fn read_record(record: cli.FileOrDash?, options: MissionOptions, common: [Outage]) -> Mission {
   claim if succeeds { has_options(result, options, none) }
-  claim before read_lines(opened) { identical(opened, file) }
+  claim before read_lines(opened) { record is some(file) and identical(opened, file) }
+  claim if succeeds { read_lines.calls.size == Int(record is not none) }
 
   // A message between two gliders is delivered unless `common` or a line of this record covers it.
   claim if succeeds {
-    any read_lines(_) returned lines {
-      every sent: Transmission {
-        if is_sent(sent, options) {
-          result.delivers(sent.sender - 1, sent.receiver - 1, sent.round)
-            == not (any_covers(common, sent) or lines_lose(lines, options, sent))
-        }
+    every sent: Transmission {
+      if is_sent(sent, options) {
+        result.delivers(sent.sender - 1, sent.receiver - 1, sent.round)
+          == not (any_covers(common, sent)
+            or any read_lines(_) returned lines { lines_lose(lines, options, sent) })
       }
     }
   }
 
+  file = record else return build_mission(options, common)
   var outages = copy common
   add_outages_of_file(edit outages, file, options)
   build_mission(options, outages)
 }
 
-pub fn build_mission(options: MissionOptions, outages: [Outage], early: Early? = none) -> Mission {
+fn build_mission(options: MissionOptions, outages: [Outage], early: Early? = none) -> Mission {
   Mission {
     wishes: options.wishes,
     round_limit: options.rounds,

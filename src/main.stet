@@ -6,7 +6,8 @@ import ./blame
 import ./dive { Dive }
 import ./forecast { Forecast }
 import ./glider { Threshold }
-import ./input { BadInput, build_mission, gather_outages, has_options, read_mission, read_record }
+import ./input { BadInput, gather_outages, has_options, read_mission, read_record }
+import ./loss { Outage }
 import ./mission { Mission }
 import ./options { Command, DiveOptions, PlanOptions, SweepOptions }
 import ./plan { Search }
@@ -101,18 +102,9 @@ fn run_plan(options: PlanOptions) {
     goal == options.goal
       and forecasts.size == max(options.records.size, 1)
       and any gather_outages(given) returned common {
-        identical(given, options.mission)
-          and if options.records.is_empty() {
-            is_best_for(forecasts[0], build_mission(options.mission, common), options)
-          } else {
-            every at, file in options.records {
-              names[at] == file.text() and any read_record(opened, _, added) returned mission {
-                identical(opened, file)
-                  and added == common
-                  and is_best_for(forecasts[at], mission, options)
-              }
-            }
-          }
+        identical(given, options.mission) and every at, forecast in forecasts {
+          is_row_for(options.records.get(at), names[at], forecast, common, options)
+        }
       }
   }
 
@@ -125,28 +117,35 @@ fn run_plan(options: PlanOptions) {
   streams.refuse_repeats(options)
   common = gather_outages(options.mission)
 
-  // Each record is dropped once it's judged, so many take no more memory than one.
+  // With no --record there's still one row, whose record is none. Each record is dropped once it's
+  // judged, so many take no more memory than one.
   var names = List<Text>(), forecasts = List<Forecast>()
-  for done, record in options.records {
-    invariant names.size == done and forecasts.size == done
-    invariant every at, file in options.records[..done] {
-      names[at] == file.text() and any read_record(opened, _, added) returned mission {
-        identical(opened, file) and added == common and is_best_for(forecasts[at], mission, options)
-      }
+  for row in 0..max(options.records.size, 1) {
+    invariant names.size == row and forecasts.size == row
+    invariant every at, forecast in forecasts {
+      is_row_for(options.records.get(at), names[at], forecast, common, options)
     }
 
-    names.push(record.text())
-    forecasts.push(
-      plan.best_forecast(read_record(record, options.mission, common), search, options.goal)
-    )
-  }
-
-  if options.records.is_empty() {
-    names.push("(none)")
-    forecasts.push(plan.best_forecast(build_mission(options.mission, common), search, options.goal))
+    record = options.records.get(row)
+    mission = read_record(record, options.mission, common)
+    names.push(record?.text() else "(none)")
+    forecasts.push(plan.best_forecast(mission, search, options.goal))
   }
 
   io.write_stdout(report.describe_plan(options.mission.wishes.size, options.goal, names, forecasts))
+}
+
+// Whether this name and forecast are those of `record`, as it was read with the `common` outages.
+spec fn is_row_for(
+  record: cli.FileOrDash?,
+  name: Str,
+  forecast: Forecast,
+  common: [Outage],
+  options: PlanOptions,
+) -> Bool {
+  name == (record?.text() else "(none)") and any read_record(opened, _, added) returned mission {
+    identical(opened, record) and added == common and is_best_for(forecast, mission, options)
+  }
 }
 
 spec fn is_best_for(forecast: Forecast, mission: Mission, options: PlanOptions) -> Bool {
