@@ -1,5 +1,5 @@
 // One run of a mission, with one threshold, over the simulated network.
-import ./glider { Choice, Glider, Level, Message, News, Threshold, leader, support }
+import ./glider { Choice, Glider, Level, Message, Status, Threshold, leader, support }
 import ./knowledge {
   decision_brings_level, has_reached, knowledge_ignores_the_future, knows, knows_decision,
   lower_levels_are_known, nobody_lags_by_two,
@@ -14,29 +14,36 @@ pub type Dive {
 }
   claim 0 <= @round <= @mission.round_limit and @gliders.size == @mission.wishes.size
   claim every id, glider in @gliders { glider.id == id }
-  claim every id, glider in @gliders { is_current(glider.news, @mission, @round, id) }
-  claim every glider in @gliders { is_true(glider.news, glider.threshold, @mission, @threshold) }
+  claim every id, glider in @gliders { is_current(glider.statuses, @mission, @round, id) }
+  claim every glider in @gliders {
+    is_true(glider.statuses, glider.threshold, @mission, @threshold)
+  }
   claim every id, glider in @gliders {
     is_told(glider.decision, knows_decision(@mission, @round, id), @mission, @threshold)
   }
 
-// Whether `news` holds just the levels that the glider `id` can know of after `round` rounds.
-pub spec fn is_current(news: [News?], mission: Mission, round: Int, id: Int) -> Bool {
-  news.size == mission.wishes.size and every other in 0..news.size {
+// Whether `statuses` holds just the levels that the glider `id` can know of after `round` rounds.
+pub spec fn is_current(statuses: [Status?], mission: Mission, round: Int, id: Int) -> Bool {
+  statuses.size == mission.wishes.size and every other in 0..statuses.size {
     every level: Int {
-      level < 0 or (level < support(news[other])) == knows(mission, round, id, other, level)
+      level < 0 or (level < support(statuses[other])) == knows(mission, round, id, other, level)
     }
   }
 }
 
-// Whether every wish in `news` is the real one, and the threshold came along with news of the
-// leader.
-pub spec fn is_true(news: [News?], heard: Threshold?, mission: Mission, drawn: Threshold) -> Bool {
-  news.size == mission.wishes.size
-    and (every other in 0..news.size {
-      if news[other] is some(known) { known.wish == mission.wishes[other] }
+// Whether every wish in `statuses` is the real one, and the threshold came along with the leader's
+// status.
+pub spec fn is_true(
+  statuses: [Status?],
+  heard: Threshold?,
+  mission: Mission,
+  drawn: Threshold,
+) -> Bool {
+  statuses.size == mission.wishes.size
+    and (every other in 0..statuses.size {
+      if statuses[other] is some(known) { known.wish == mission.wishes[other] }
     })
-    and if news[leader] is none { heard is none } else { heard == drawn }
+    and if statuses[leader] is none { heard is none } else { heard == drawn }
 }
 
 // Whether `heard` is the early glider's true decision if that's known, and else none.
@@ -63,7 +70,7 @@ pub fn Dive.new(mission: Mission, threshold: Threshold) -> Dive {
 
 pub fn Dive.is_over(self) -> Bool { @round == @mission.round_limit }
 
-// Every glider sends before any receives, so news travels one link in a round.
+// Every glider sends before any receives, so what it knows travels one link in a round.
 pub fn Dive.play_round(edit self) {
   require not @is_over()
 
@@ -89,18 +96,18 @@ fn listen(
   require 0 <= round < mission.round_limit
   proved require messages.size == mission.wishes.size
   proved require every sender, message in messages {
-    is_current(message.news, mission, round, sender)
-      and is_true(message.news, message.threshold, mission, drawn)
+    is_current(message.statuses, mission, round, sender)
+      and is_true(message.statuses, message.threshold, mission, drawn)
       and is_told(message.decision, knows_decision(mission, round, sender), mission, drawn)
   }
 
-  proved require is_current(glider.news, mission, round, glider.id)
-  proved require is_true(glider.news, glider.threshold, mission, drawn)
+  proved require is_current(glider.statuses, mission, round, glider.id)
+  proved require is_true(glider.statuses, glider.threshold, mission, drawn)
   proved require is_told(glider.decision, knows_decision(mission, round, glider.id), mission, drawn)
 
   claim glider.id == old glider.id
-  claim is_current(glider.news, mission, round + 1, glider.id)
-  claim is_true(glider.news, glider.threshold, mission, drawn)
+  claim is_current(glider.statuses, mission, round + 1, glider.id)
+  claim is_true(glider.statuses, glider.threshold, mission, drawn)
   claim is_told(
     glider.decision,
     mission.early?.round != round + 1 and knows_decision(mission, round + 1, glider.id),
@@ -115,7 +122,7 @@ fn listen(
       every level: Int {
         other == id
           or level < 0
-          or (level < support(glider.news[other]))
+          or (level < support(glider.statuses[other]))
             == (knows(mission, round, id, other, level) or any source in 0..sender {
               mission.delivers(source, id, round + 1)
                 and knows(mission, round, source, other, level)

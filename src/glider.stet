@@ -14,33 +14,33 @@ pub type Threshold = Int where it >= 1
 // The id of the glider that chooses the threshold.
 pub const leader = 0
 
-// What's known of one glider.
-pub data News { wish: Choice, level: Level }
+// A glider's wish, and a level that it has reached.
+pub data Status { wish: Choice, level: Level }
 
-// A glider sends all that it knows, so news also travels by way of other gliders.
-pub data Message { news: List<News?>, threshold: Threshold?, decision: Choice? }
+// A glider sends all that it knows, so a status also travels by way of other gliders.
+pub data Message { statuses: List<Status?>, threshold: Threshold?, decision: Choice? }
 
 pub type Glider {
   pub readonly id: Int,
-  pub readonly news: List<News?>,  // The latest of each glider, by id, including this one.
+  pub readonly statuses: List<Status?>,  // The latest of each glider, by id, including this one.
   pub readonly threshold: Threshold?,
   pub readonly decision: Choice?,  // The early glider's, if this one has made it or heard of it.
 }
-  claim @news.size >= 2 and 0 <= @id < @news.size
-  claim @news[@id] is some(own) and is_earned(own.level, @id, @news)
+  claim @statuses.size >= 2 and 0 <= @id < @statuses.size
+  claim @statuses[@id] is some(own) and is_earned(own.level, @id, @statuses)
 
-// Whether `level` is the highest that the news of every other glider supports.
-pub spec fn is_earned(level: Int, id: Int, news: [News?]) -> Bool {
-  (every other in 0..news.size { other == id or level <= support(news[other]) })
-    and any other in 0..news.size { other != id and level == support(news[other]) }
+// Whether `level` is the highest that every other glider's status supports.
+pub spec fn is_earned(level: Int, id: Int, statuses: [Status?]) -> Bool {
+  (every other in 0..statuses.size { other == id or level <= support(statuses[other]) })
+    and any other in 0..statuses.size { other != id and level == support(statuses[other]) }
 }
 
-// The highest level that a glider can be at, given this news of another.
-pub spec fn support(news: News?) -> Int {
-  if news is some(known) { known.level + 1 } else { 0 }
+// The highest level that a glider can be at, given this status of another.
+pub spec fn support(status: Status?) -> Int {
+  if status is some(known) { known.level + 1 } else { 0 }
 }
 
-pub spec fn later(kept: News?, heard: News?) -> News? {
+pub spec fn later(kept: Status?, heard: Status?) -> Status? {
   if support(heard) > support(kept) { heard } else { kept }
 }
 
@@ -49,62 +49,64 @@ pub fn Glider.new(id: Int, fleet_size: Size, wish: Choice, threshold: Threshold?
   require fleet_size >= 2, 0 <= id < fleet_size
   require (threshold is not none) == (id == leader)
 
-  var news = List<News?>.filled(fleet_size, none)
-  news[id] = News { wish, level: 0 }
-  prove support(news[if id == 0 { 1 } else { 0 }]) == 0
-  Glider { id, news, threshold, decision: none }
+  var statuses = List<Status?>.filled(fleet_size, none)
+  statuses[id] = Status { wish, level: 0 }
+  prove support(statuses[if id == 0 { 1 } else { 0 }]) == 0
+  Glider { id, statuses, threshold, decision: none }
 }
 
-fn Glider.own_news(self) -> News { @news[@id] else panic("a glider always has news of itself") }
+fn Glider.own_status(self) -> Status {
+  @statuses[@id] else panic("a glider always knows its own status")
+}
 
-pub fn Glider.level(self) -> Level { @own_news().level }
+pub fn Glider.level(self) -> Level { @own_status().level }
 
 pub fn Glider.message(self) -> Message {
-  Message { news: @news, threshold: @threshold, decision: @decision }
+  Message { statuses: @statuses, threshold: @threshold, decision: @decision }
 }
 
 pub fn Glider.receive(edit self, message: Message) {
-  require message.news.size == @news.size
+  require message.statuses.size == @statuses.size
 
-  claim @id == old @id and @news.size == old @news.size
-  claim @news[@id]?.wish == (old @news)[@id]?.wish
-  claim every other in 0..@news.size {
-    other == @id or @news[other] == later((old @news)[other], message.news[other])
+  claim @id == old @id and @statuses.size == old @statuses.size
+  claim @statuses[@id]?.wish == (old @statuses)[@id]?.wish
+  claim every other in 0..@statuses.size {
+    other == @id or @statuses[other] == later((old @statuses)[other], message.statuses[other])
   }
 
   claim @threshold == ((old @threshold) else message.threshold)
   claim @decision == ((old @decision) else message.decision)
 
-  wish = @own_news().wish
-  for other, heard in message.news {
-    if is_later(heard, @news[other]) { @news[other] = heard }
+  wish = @own_status().wish
+  for other, heard in message.statuses {
+    if is_later(heard, @statuses[other]) { @statuses[other] = heard }
   }
 
-  @news[@id] = News { wish, level: earned_level(@id, @news) }
+  @statuses[@id] = Status { wish, level: earned_level(@id, @statuses) }
   @threshold = @threshold else message.threshold
   @decision = @decision else message.decision
 }
 
-// Levels only rise, so the news with the higher level is the later.
-fn is_later(news: News?, than: News?) -> Bool {
-  claim result == (support(news) > support(than))
+// Levels only rise, so the status with the higher level is the later.
+fn is_later(status: Status?, than: Status?) -> Bool {
+  claim result == (support(status) > support(than))
 
-  candidate = news else return false
+  candidate = status else return false
   rival = than else return true
   candidate.level > rival.level
 }
 
-fn earned_level(id: Int, news: [News?]) -> Level {
-  require news.size >= 2
+fn earned_level(id: Int, statuses: [Status?]) -> Level {
+  require statuses.size >= 2
 
-  claim is_earned(result, id, news)
+  claim is_earned(result, id, statuses)
 
   var laggard = if id == 0 { 1 } else { 0 }
-  for other, heard in news {
-    if other != id and is_later(news[laggard], heard) { laggard = other }
+  for other, heard in statuses {
+    if other != id and is_later(statuses[laggard], heard) { laggard = other }
   }
 
-  if news[laggard] is some(known) { known.level + 1 } else { 0 }
+  if statuses[laggard] is some(known) { known.level + 1 } else { 0 }
 }
 
 // What the glider does if the deadline is now.
@@ -115,12 +117,12 @@ pub fn Glider.decide(self) -> Choice {
     (result == :surface)
       == (@threshold is some(needed)
         and @level() >= needed
-        and every heard in @news { heard is some(known) and known.wish == :surface })
+        and every heard in @statuses { heard is some(known) and known.wish == :surface })
   }
 
   if @decision is some(made) { return made }
   threshold = @threshold else return :stay
-  all_are_willing = @news.all(heard => heard is some(known) and known.wish == :surface)
+  all_are_willing = @statuses.all(heard => heard is some(known) and known.wish == :surface)
   if all_are_willing and @level() >= threshold { :surface } else { :stay }
 }
 

@@ -45,7 +45,7 @@ test "an unwilling glider stays at any level" {
   expect fleet[1].decide() == :stay
 }
 
-test "stale news changes nothing" {
+test "a stale message changes nothing" {
   var fleet = fleet_of([:surface, :surface], 2)
   stale = fleet[1].message()
   send(edit fleet, 0, 1)
