@@ -85,7 +85,7 @@ round 6, whereas with `--rounds 4` for the whole fleet, threshold 4 would leave 
     chance of disagreement: 0/4
 
 **Whoever hears of its decision follows it.** The messages that the early glider sends after its
-round carry the news of what it decided, and a glider that hears the news passes it on from the next
+round carry this *early decision*, and a glider that hears of it passes it on from the next
 round. Whoever has it by the deadline decides as the early glider did, and the rest use the usual
 test. Here glider 3 stays, at level 2, so gliders 1 and 2 stay too, though they reach level 5:
 
@@ -105,7 +105,7 @@ test. Here glider 3 stays, at level 2, so gliders 1 and 2 stay too, though they 
     threshold  outcome   surface  stay
     3          all stay  -        1 2 3
 
-The fleet can only split if some glider misses the news, and the 1-in-N bound holds even then.
+The fleet can only split if some glider misses the early decision, and the 1-in-N bound holds even then.
 `plan` doesn't take `--early`, so its advice is for gliders that all decide at the deadline.
 
 ## Planning a mission
@@ -176,7 +176,7 @@ with an early glider or without:
   it.
 - An early glider decides at its round by the usual test (step 4 above), and no later loss changes
   its decision.
-- A glider that the news of that decision has reached by the deadline decides the same way, and the
+- A glider that the early decision has reached by the deadline decides the same way, and the
   rest use the usual test.
 - All surface with just the thresholds that they would by the usual test alone, and following the
   early glider never splits a fleet that would have agreed.

@@ -1,8 +1,8 @@
 // One run of a mission, with one threshold, over the simulated network.
 import ./glider { Choice, Glider, Level, Message, Status, Threshold, leader, support }
 import ./knowledge {
-  decision_brings_level, has_reached, knowledge_ignores_the_future, knows, knows_decision,
-  lower_levels_are_known, nobody_lags_by_two,
+  early_decision_brings_level, has_reached, knowledge_ignores_the_future, knows,
+  knows_early_decision, lower_levels_are_known, nobody_lags_by_two,
 }
 import ./mission { Early, Mission }
 
@@ -19,7 +19,7 @@ pub type Dive {
     is_true(glider.statuses, glider.threshold, @mission, @threshold)
   }
   claim every id, glider in @gliders {
-    is_told(glider.decision, knows_decision(@mission, @round, id), @mission, @threshold)
+    is_told(glider.early_decision, knows_early_decision(@mission, @round, id), @mission, @threshold)
   }
 
 // Whether `statuses` holds just the levels that the glider `id` can know of after `round` rounds.
@@ -98,19 +98,29 @@ fn listen(
   proved require every sender, message in messages {
     is_current(message.statuses, mission, round, sender)
       and is_true(message.statuses, message.threshold, mission, drawn)
-      and is_told(message.decision, knows_decision(mission, round, sender), mission, drawn)
+      and is_told(
+        message.early_decision,
+        knows_early_decision(mission, round, sender),
+        mission,
+        drawn,
+      )
   }
 
   proved require is_current(glider.statuses, mission, round, glider.id)
   proved require is_true(glider.statuses, glider.threshold, mission, drawn)
-  proved require is_told(glider.decision, knows_decision(mission, round, glider.id), mission, drawn)
+  proved require is_told(
+    glider.early_decision,
+    knows_early_decision(mission, round, glider.id),
+    mission,
+    drawn,
+  )
 
   claim glider.id == old glider.id
   claim is_current(glider.statuses, mission, round + 1, glider.id)
   claim is_true(glider.statuses, glider.threshold, mission, drawn)
   claim is_told(
-    glider.decision,
-    mission.early?.round != round + 1 and knows_decision(mission, round + 1, glider.id),
+    glider.early_decision,
+    mission.early?.round != round + 1 and knows_early_decision(mission, round + 1, glider.id),
     mission,
     drawn,
   )
@@ -131,9 +141,9 @@ fn listen(
     }
 
     invariant is_told(
-      glider.decision,
-      knows_decision(mission, round, id) or any source in 0..sender {
-        mission.delivers(source, id, round + 1) and knows_decision(mission, round, source)
+      glider.early_decision,
+      knows_early_decision(mission, round, id) or any source in 0..sender {
+        mission.delivers(source, id, round + 1) and knows_early_decision(mission, round, source)
       },
       mission,
       drawn,
@@ -176,10 +186,10 @@ pub fn Dive.decisions(self) -> List<Choice> {
     lower_levels_are_known(@mission, @mission.decision_round(id), id, other, @threshold - 1, 0)
   }
 
-  // No glider parts from the early one once the news of its decision has reached it.
+  // No glider parts from the early one once it has heard of the early decision.
   claim if @mission.early is some(early) {
     every id, decision in result {
-      if knows_decision(@mission, @round, id) { decision == result[early.id] }
+      if knows_early_decision(@mission, @round, id) { decision == result[early.id] }
     }
   }
 
@@ -191,9 +201,9 @@ pub spec fn passes_usual_test(mission: Mission, threshold: Int, id: Int) -> Bool
   mission.all_are_willing() and has_reached(mission, mission.decision_round(id), id, threshold)
 }
 
-// A glider that has the news by the deadline decides as the early one did. The rest use that test.
+// A glider that knows the early decision by the deadline follows it. The rest use the usual test.
 pub spec fn surfaces(mission: Mission, threshold: Int, id: Int) -> Bool {
-  if mission.early is some(early) and knows_decision(mission, mission.round_limit, id) {
+  if mission.early is some(early) and knows_early_decision(mission, mission.round_limit, id) {
     passes_usual_test(mission, threshold, early.id)
   } else {
     passes_usual_test(mission, threshold, id)
@@ -217,15 +227,15 @@ pub proof fn early_decision_is_final(a: Mission, b: Mission, early: Early, thres
   knowledge_ignores_the_future(a, b, early.round, early.id, early.id, threshold)
 }
 
-// The news can hold a glider back, but never brings up one that the usual test wouldn't.
+// The early decision can hold a glider back, but never brings up one that the usual test wouldn't.
 pub proof fn surfacing_is_earned(mission: Mission, threshold: Int, id: Int) {
   require 0 <= id < mission.wishes.size
 
   claim if surfaces(mission, threshold, id) { passes_usual_test(mission, threshold, id) }
 
   if mission.early is some(early)
-      and knows_decision(mission, mission.round_limit, id)
+      and knows_early_decision(mission, mission.round_limit, id)
       and has_reached(mission, early.round, early.id, threshold) {
-    decision_brings_level(mission, early, mission.round_limit, id, threshold)
+    early_decision_brings_level(mission, early, mission.round_limit, id, threshold)
   }
 }

@@ -1,5 +1,8 @@
 // The rules that one glider follows. It sees nothing but its own state and the messages that reach
 // it. A glider's id is its position in the fleet, from 0.
+//
+// Every glider comes to a decision of its own. One of them may have to decide before the deadline,
+// and what it decides is the early decision, which is the only one that messages carry.
 
 // What a glider wishes to do, or what it decides.
 pub type Choice = surface | stay
@@ -18,13 +21,13 @@ pub const leader = 0
 pub data Status { wish: Choice, level: Level }
 
 // A glider sends all that it knows, so a status also travels by way of other gliders.
-pub data Message { statuses: List<Status?>, threshold: Threshold?, decision: Choice? }
+pub data Message { statuses: List<Status?>, threshold: Threshold?, early_decision: Choice? }
 
 pub type Glider {
   pub readonly id: Int,
   pub readonly statuses: List<Status?>,  // The latest of each glider, by id, including this one.
   pub readonly threshold: Threshold?,
-  pub readonly decision: Choice?,  // The early glider's, if this one has made it or heard of it.
+  pub readonly early_decision: Choice?,  // It's none until this glider makes it or hears of it.
 }
   claim @statuses.size >= 2 and 0 <= @id < @statuses.size
   claim @statuses[@id] is some(own) and is_earned(own.level, @id, @statuses)
@@ -52,7 +55,7 @@ pub fn Glider.new(id: Int, fleet_size: Size, wish: Choice, threshold: Threshold?
   var statuses = List<Status?>.filled(fleet_size, none)
   statuses[id] = Status { wish, level: 0 }
   prove support(statuses[if id == 0 { 1 } else { 0 }]) == 0
-  Glider { id, statuses, threshold, decision: none }
+  Glider { id, statuses, threshold, early_decision: none }
 }
 
 fn Glider.own_status(self) -> Status {
@@ -62,7 +65,7 @@ fn Glider.own_status(self) -> Status {
 pub fn Glider.level(self) -> Level { @own_status().level }
 
 pub fn Glider.message(self) -> Message {
-  Message { statuses: @statuses, threshold: @threshold, decision: @decision }
+  Message { statuses: @statuses, threshold: @threshold, early_decision: @early_decision }
 }
 
 pub fn Glider.receive(edit self, message: Message) {
@@ -75,7 +78,7 @@ pub fn Glider.receive(edit self, message: Message) {
   }
 
   claim @threshold == ((old @threshold) else message.threshold)
-  claim @decision == ((old @decision) else message.decision)
+  claim @early_decision == ((old @early_decision) else message.early_decision)
 
   wish = @own_status().wish
   for other, heard in message.statuses {
@@ -84,7 +87,7 @@ pub fn Glider.receive(edit self, message: Message) {
 
   @statuses[@id] = Status { wish, level: earned_level(@id, @statuses) }
   @threshold = @threshold else message.threshold
-  @decision = @decision else message.decision
+  @early_decision = @early_decision else message.early_decision
 }
 
 // Levels only rise, so the status with the higher level is the later.
@@ -111,7 +114,7 @@ fn earned_level(id: Int, statuses: [Status?]) -> Level {
 
 // What the glider does if the deadline is now.
 pub fn Glider.decide(self) -> Choice {
-  claim if @decision is some(made) {
+  claim if @early_decision is some(made) {
     result == made
   } else {
     (result == :surface)
@@ -120,12 +123,12 @@ pub fn Glider.decide(self) -> Choice {
         and every heard in @statuses { heard is some(known) and known.wish == :surface })
   }
 
-  if @decision is some(made) { return made }
+  if @early_decision is some(made) { return made }
   threshold = @threshold else return :stay
   all_are_willing = @statuses.all(heard => heard is some(known) and known.wish == :surface)
   if all_are_willing and @level() >= threshold { :surface } else { :stay }
 }
 
-// Decides now, for good, and for all who hear of it. It goes on sending and hearing, so its level
-// may still rise.
-pub fn Glider.decide_early(edit self) { @decision = @decide() }
+// Makes the early decision, for good, and for all who hear of it. The glider goes on sending and
+// hearing, so its level may still rise.
+pub fn Glider.decide_early(edit self) { @early_decision = @decide() }

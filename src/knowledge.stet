@@ -26,9 +26,9 @@ pub spec fn has_reached(mission: Mission, round: Int, id: Int, level: Int) -> Bo
   knows(mission, round, id, id, level)
 }
 
-// Whether, after `round` rounds, the glider `id` has the news of the early one's decision. That one
-// has it first, and it travels with every later message from a glider that has it.
-pub spec fn knows_decision(mission: Mission, round: Int, id: Int) -> Bool {
+// Whether, after `round` rounds, the glider `id` knows the early decision. The early glider knows
+// it first, and it travels with every later message from a glider that knows it.
+pub spec fn knows_early_decision(mission: Mission, round: Int, id: Int) -> Bool {
   claim if mission.early is some(early) and id == early.id { result == (round >= early.round) }
   decreases round
 
@@ -37,7 +37,7 @@ pub spec fn knows_decision(mission: Mission, round: Int, id: Int) -> Bool {
   if round <= early.round { return round == early.round and id == early.id }
   any source in 0..mission.wishes.size {
     (source == id or mission.delivers(source, id, round))
-      and knows_decision(mission, round - 1, source)
+      and knows_early_decision(mission, round - 1, source)
   }
 }
 
@@ -178,8 +178,8 @@ pub proof fn levels_never_fall(mission: Mission, round: Int, later: Int, id: Int
   if round < later { levels_never_fall(mission, round, later - 1, id, level) }
 }
 
-// The news of the early glider's decision comes with all that it knew when it decided.
-proof fn decision_brings_knowledge(
+// The early decision comes with all that the early glider knew when it decided.
+proof fn early_decision_brings_knowledge(
   mission: Mission,
   early: Early,
   round: Int,
@@ -188,7 +188,8 @@ proof fn decision_brings_knowledge(
   level: Int,
 ) {
   require mission.early == early, round <= mission.round_limit, 0 <= id < mission.wishes.size
-  require knows_decision(mission, round, id), knows(mission, early.round, early.id, other, level)
+  require knows_early_decision(mission, round, id),
+    knows(mission, early.round, early.id, other, level)
 
   claim knows(mission, round, id, other, level)
   decreases round
@@ -199,17 +200,17 @@ proof fn decision_brings_knowledge(
     levels_never_fall(mission, early.round, round, id, level)
   } else {
     prove every source in 0..mission.wishes.size {
-      if knows_decision(mission, round - 1, source) {
+      if knows_early_decision(mission, round - 1, source) {
         knows(mission, round - 1, source, other, level)
       }
     } by {
-      decision_brings_knowledge(mission, early, round - 1, source, other, level)
+      early_decision_brings_knowledge(mission, early, round - 1, source, other, level)
     }
   }
 }
 
-// So a glider that has the news has reached the level at which the early one decided.
-pub proof fn decision_brings_level(
+// So a glider that knows the early decision has reached the level at which it was made.
+pub proof fn early_decision_brings_level(
   mission: Mission,
   early: Early,
   round: Int,
@@ -217,19 +218,21 @@ pub proof fn decision_brings_level(
   level: Int,
 ) {
   require mission.early == early, round <= mission.round_limit, 0 <= id < mission.wishes.size
-  require knows_decision(mission, round, id), has_reached(mission, early.round, early.id, level)
+  require knows_early_decision(mission, round, id),
+    has_reached(mission, early.round, early.id, level)
 
   claim has_reached(mission, round, id, level)
 
   if level <= 0 { return }
   lower_levels_are_reached(mission, early.round, level, level - 1)
   prove every peer in 0..mission.wishes.size { knows(mission, round, id, peer, level - 1) } by {
-    decision_brings_knowledge(mission, early, round, id, peer, level - 1)
+    early_decision_brings_knowledge(mission, early, round, id, peer, level - 1)
   }
 }
 
-// A glider can't hear of a level that the early one reached after deciding, and not get the news.
-pub proof fn later_levels_bring_decision(
+// Whoever hears of a level that the early glider reached after deciding also hears of the early
+// decision.
+pub proof fn later_levels_bring_early_decision(
   mission: Mission,
   early: Early,
   round: Int,
@@ -238,7 +241,8 @@ pub proof fn later_levels_bring_decision(
 ) {
   require mission.early == early, round >= early.round, knows(mission, round, id, early.id, level)
 
-  claim knows_decision(mission, round, id) or has_reached(mission, early.round, early.id, level)
+  claim knows_early_decision(mission, round, id)
+    or has_reached(mission, early.round, early.id, level)
   decreases round
 
   if round == early.round {
@@ -246,10 +250,10 @@ pub proof fn later_levels_bring_decision(
   } else if not has_reached(mission, early.round, early.id, level) {
     prove every source in 0..mission.wishes.size {
       if knows(mission, round - 1, source, early.id, level) {
-        knows_decision(mission, round - 1, source)
+        knows_early_decision(mission, round - 1, source)
       }
     } by {
-      later_levels_bring_decision(mission, early, round - 1, source, level)
+      later_levels_bring_early_decision(mission, early, round - 1, source, level)
     }
   }
 }

@@ -384,7 +384,7 @@ test "a ceiling may be below the early glider's round" with scenarios {
   })
 }
 
-test "no threshold splits a fleet that has the news, however far it gets after the early glider"
+test "no threshold splits a fleet that has heard the early decision, however high it climbs"
     with scenarios {
   expected = """
     3 gliders, 8 rounds, 6 of 48 messages lost
@@ -425,7 +425,7 @@ test "gliders that hear that the early one stayed don't leave it behind" with sc
   })
 }
 
-test "the news of the early decision is passed on, one link in a round" with scenarios {
+test "the early decision is passed on, one link in a round" with scenarios {
   in_time = """
     3 gliders, 7 rounds, 8 of 42 messages lost
 

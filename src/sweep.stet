@@ -3,8 +3,8 @@
 import ./dive { Dive, are_decisions, passes_usual_test, surfaces, surfacing_is_earned }
 import ./glider { Choice, Threshold }
 import ./knowledge {
-  knows_decision, later_levels_bring_decision, levels_never_fall, lower_levels_are_reached,
-  nobody_lags_by_two, perfect_links_raise_levels,
+  knows_early_decision, later_levels_bring_early_decision, levels_never_fall,
+  lower_levels_are_reached, nobody_lags_by_two, perfect_links_raise_levels,
 }
 import ./mission { Mission }
 
@@ -124,8 +124,8 @@ proof fn all_surface_below_a_split(mission: Mission, lower: Outcome, higher: Out
 
     // The early glider decided at most one level short of the higher threshold.
     if mission.early is some(early) {
-      if not knows_decision(mission, mission.round_limit, id) {
-        later_levels_bring_decision(mission, early, round, id, higher.threshold - 1)
+      if not knows_early_decision(mission, mission.round_limit, id) {
+        later_levels_bring_early_decision(mission, early, round, id, higher.threshold - 1)
       }
 
       lower_levels_are_reached(mission, early.round, higher.threshold, lower.threshold)

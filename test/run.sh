@@ -43,7 +43,7 @@ expect_line '601-1000  *all stay .*'
 expect_line 'chance that all surface: 600/1000'
 expect_line 'chance of disagreement: 0/1000'
 
-# If its news never gets out, one threshold still splits the fleet.
+# If the early decision never gets out, one threshold still splits the fleet.
 "$PROGRAM" sweep --rounds 1500 --early 3:1000 --lose all:3:601-1000 --lose 3:all:1001- \
   surface surface surface > out
 expect_line '601  *SPLIT  *1 2  *3'
