@@ -14,16 +14,29 @@ pub type Dive {
 }
   claim 0 <= @round <= @mission.round_limit and @gliders.size == @mission.wishes.size
   claim every id, glider in @gliders { glider.id == id }
-  claim every id, glider in @gliders { is_current(glider.statuses, @mission, @round, id) }
+  claim every id, glider in @gliders {
+    levels_match_knowledge(glider.statuses, @mission, @round, id)
+  }
   claim every glider in @gliders {
-    is_true(glider.statuses, glider.threshold, @mission, @threshold)
+    wishes_match_mission(glider.statuses, @mission)
+      and threshold_matches_draw(glider.threshold, glider.statuses, @threshold)
   }
   claim every id, glider in @gliders {
-    is_told(glider.early_decision, knows_early_decision(@mission, @round, id), @mission, @threshold)
+    early_decision_matches_knowledge(
+      glider.early_decision,
+      knows_early_decision(@mission, @round, id),
+      @mission,
+      @threshold,
+    )
   }
 
-// Whether `statuses` holds just the levels that the glider `id` can know of after `round` rounds.
-pub spec fn is_current(statuses: [Status?], mission: Mission, round: Int, id: Int) -> Bool {
+// Whether `statuses` has just the levels that the glider `id` can know of after `round` rounds.
+pub spec fn levels_match_knowledge(
+  statuses: [Status?],
+  mission: Mission,
+  round: Int,
+  id: Int,
+) -> Bool {
   statuses.size == mission.wishes.size and every other in 0..statuses.size {
     every level: Int {
       level < 0 or (level < support(statuses[other])) == knows(mission, round, id, other, level)
@@ -31,23 +44,29 @@ pub spec fn is_current(statuses: [Status?], mission: Mission, round: Int, id: In
   }
 }
 
-// Whether every wish in `statuses` is the real one, and the threshold came along with the leader's
-// status.
-pub spec fn is_true(
-  statuses: [Status?],
+// Whether every wish in `statuses` is the one that its glider really has.
+pub spec fn wishes_match_mission(statuses: [Status?], mission: Mission) -> Bool {
+  statuses.size == mission.wishes.size and every other in 0..statuses.size {
+    if statuses[other] is some(known) { known.wish == mission.wishes[other] }
+  }
+}
+
+// Whether `heard` is the threshold that was drawn if `statuses` has the leader's, and else none.
+pub spec fn threshold_matches_draw(
   heard: Threshold?,
+  statuses: [Status?],
+  drawn: Threshold,
+) -> Bool {
+  if statuses[leader] is none { heard is none } else { heard == drawn }
+}
+
+// Whether `heard` is what the early glider really decided if `is_known`, and else none.
+pub spec fn early_decision_matches_knowledge(
+  heard: Choice?,
+  is_known: Bool,
   mission: Mission,
   drawn: Threshold,
 ) -> Bool {
-  statuses.size == mission.wishes.size
-    and (every other in 0..statuses.size {
-      if statuses[other] is some(known) { known.wish == mission.wishes[other] }
-    })
-    and if statuses[leader] is none { heard is none } else { heard == drawn }
-}
-
-// Whether `heard` is the early glider's true decision if that's known, and else none.
-pub spec fn is_told(heard: Choice?, is_known: Bool, mission: Mission, drawn: Threshold) -> Bool {
   if heard is some(made) {
     is_known
       and mission.early is some(early)
@@ -96,9 +115,10 @@ fn listen(
   require 0 <= round < mission.round_limit
   proved require messages.size == mission.wishes.size
   proved require every sender, message in messages {
-    is_current(message.statuses, mission, round, sender)
-      and is_true(message.statuses, message.threshold, mission, drawn)
-      and is_told(
+    levels_match_knowledge(message.statuses, mission, round, sender)
+      and wishes_match_mission(message.statuses, mission)
+      and threshold_matches_draw(message.threshold, message.statuses, drawn)
+      and early_decision_matches_knowledge(
         message.early_decision,
         knows_early_decision(mission, round, sender),
         mission,
@@ -106,9 +126,10 @@ fn listen(
       )
   }
 
-  proved require is_current(glider.statuses, mission, round, glider.id)
-  proved require is_true(glider.statuses, glider.threshold, mission, drawn)
-  proved require is_told(
+  proved require levels_match_knowledge(glider.statuses, mission, round, glider.id)
+  proved require wishes_match_mission(glider.statuses, mission)
+  proved require threshold_matches_draw(glider.threshold, glider.statuses, drawn)
+  proved require early_decision_matches_knowledge(
     glider.early_decision,
     knows_early_decision(mission, round, glider.id),
     mission,
@@ -116,9 +137,13 @@ fn listen(
   )
 
   claim glider.id == old glider.id
-  claim is_current(glider.statuses, mission, round + 1, glider.id)
-  claim is_true(glider.statuses, glider.threshold, mission, drawn)
-  claim is_told(
+  claim levels_match_knowledge(glider.statuses, mission, round + 1, glider.id)
+  claim wishes_match_mission(glider.statuses, mission)
+  claim threshold_matches_draw(glider.threshold, glider.statuses, drawn)
+
+  // The early decision is made at the end of its round, once the listening is over. So in that one
+  // round nobody has it yet, though `knows_early_decision` is already true of the early glider.
+  claim early_decision_matches_knowledge(
     glider.early_decision,
     mission.early?.round != round + 1 and knows_early_decision(mission, round + 1, glider.id),
     mission,
@@ -140,7 +165,7 @@ fn listen(
       }
     }
 
-    invariant is_told(
+    invariant early_decision_matches_knowledge(
       glider.early_decision,
       knows_early_decision(mission, round, id) or any source in 0..sender {
         mission.delivers(source, id, round + 1) and knows_early_decision(mission, round, source)

@@ -28,7 +28,9 @@ pub spec fn Forecast.is_exact(self, mission: Mission) -> Bool {
 pub data Reach { round: Int, all_surface: Level, any_surfaces: Level }
   where all_surface <= any_surfaces
 
-pub spec fn Reach.is_true(self, mission: Mission) -> Bool {
+// Whether its two bounds are the fleet's lowest and highest levels, or are 0 if anyone is
+// unwilling.
+pub spec fn Reach.matches_levels(self, mission: Mission) -> Bool {
   @round <= mission.round_limit
     and if mission.all_are_willing() {
       (every id in 0..mission.wishes.size {
@@ -45,7 +47,7 @@ pub spec fn Reach.is_true(self, mission: Mission) -> Bool {
 }
 
 pub fn Reach.new(dive: Dive) -> Reach {
-  claim result.round == dive.round and result.is_true(dive.mission)
+  claim result.round == dive.round and result.matches_levels(dive.mission)
 
   if dive.mission.wishes.has(:stay) {
     return Reach { round: dive.round, all_surface: 0, any_surfaces: 0 }
@@ -64,7 +66,7 @@ pub fn Reach.forecast(self, ceiling: Threshold) -> Forecast {
 
   claim result.setting == Setting { round_limit: @round, ceiling }
   claim every mission: Mission {
-    if @is_true(mission) { result.is_exact(mission) }
+    if @matches_levels(mission) { result.is_exact(mission) }
   } by {
     thresholds_are_counted(self, mission, result.setting)
   }
@@ -78,7 +80,7 @@ pub fn Reach.forecast(self, ceiling: Threshold) -> Forecast {
 }
 
 proof fn thresholds_are_counted(reach: Reach, mission: Mission, setting: Setting) {
-  require reach.is_true(mission), setting.round_limit == reach.round
+  require reach.matches_levels(mission), setting.round_limit == reach.round
 
   spec changed = with_setting(mission, setting)
   claim surface_count(changed) == min(reach.all_surface, setting.ceiling)
@@ -107,7 +109,7 @@ proof fn thresholds_are_counted(reach: Reach, mission: Mission, setting: Setting
 }
 
 proof fn reach_decides(reach: Reach, mission: Mission, setting: Setting, threshold: Int) {
-  require reach.is_true(mission), setting.round_limit == reach.round, threshold >= 1
+  require reach.matches_levels(mission), setting.round_limit == reach.round, threshold >= 1
 
   spec changed = with_setting(mission, setting)
   claim raises_fleet(changed, threshold) == (threshold <= reach.all_surface)
