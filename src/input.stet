@@ -1,10 +1,10 @@
 // Makes a mission from the options, and from the loss file or the record that they name.
 import cli
 import io
-import ./loss { Outage, Transmission }
+import ./loss { Outage, Transmission, any_covers }
 import ./mission { Early, Mission }
 import ./options { MissionOptions }
-import ./outage_tree { any_covers }
+import ./outage_tree { OutageTree }
 
 // A mistake of the user's, which is reported with exit code 2.
 pub data BadInput { message: Text }
@@ -60,7 +60,7 @@ fn build_mission(options: MissionOptions, outages: [Outage], early: Early? = non
     wishes: options.wishes,
     round_limit: options.rounds,
     ceiling: options.ceiling else early?.round else options.rounds,
-    losses: loss.Pattern(outages, options.wishes.size),
+    losses: OutageTree(outages, options.wishes.size),
     early,
   }
 }

@@ -1,7 +1,5 @@
-// Loss patterns, which say what the simulated network drops. They are written by users, so here
-// gliders and rounds are both numbered from 1.
-import ./outage_tree { OutageTree, any_covers }
-
+// Outages, which say what the simulated network drops. They are written by users, so here gliders
+// and rounds are both numbered from 1.
 part notation
 
 // One glider's message to another, in one round.
@@ -17,10 +15,6 @@ pub data Span { first: Int, last: Int? }
 
 // Loses every message from one of `senders` to one of `receivers` in one of `rounds`.
 pub data Outage { senders: Span, receivers: Span, rounds: Span }
-
-// A recorded pattern has thousands of outages, and a sweep asks about each message once for every
-// threshold, so they're kept in a tree.
-pub type Pattern { tree: OutageTree }
 
 pub table Mistake | message: Str {
   malformed       | "expected FROM:TO:ROUNDS, each like 3, 2-5, 4- or all, counting from 1"
@@ -77,12 +71,6 @@ pub fn Outage.covers(self, sent: Transmission) -> Bool {
   @rounds.has(sent.round) and @senders.has(sent.sender) and @receivers.has(sent.receiver)
 }
 
-pub fn Pattern.new(outages: [Outage], fleet_size: Size) -> Pattern {
-  claim every sent: Transmission {
-    if sent.is_possible(fleet_size) { result.loses(sent) == any_covers(outages, sent) }
-  }
-
-  Pattern { tree: OutageTree(outages, fleet_size) }
+pub spec fn any_covers(outages: [Outage], sent: Transmission) -> Bool {
+  any outage in outages { outage.covers(sent) }
 }
-
-pub fn Pattern.loses(self, sent: Transmission) -> Bool { @tree.covers(sent) }

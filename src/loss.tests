@@ -30,35 +30,3 @@ test "an outage has to name a link of the fleet" {
     expect read_outage(text, 3) == parse_outage(text)
   }
 }
-
-// Lists what's lost among three gliders in three rounds, as (sender, receiver, round).
-fn lost_by(outages: [Str]) -> List<(Int, Int, Int)> {
-  pattern = Pattern(outages.map(text => parse_outage(text) else panic("a malformed outage")), 3)
-  var lost = List<(Int, Int, Int)>()
-  for sender in 1..=3 {
-    for receiver in 1..=3 {
-      for round in 1..=3 {
-        if sender != receiver and pattern.loses(Transmission { sender, receiver, round }) {
-          lost.push((sender, receiver, round))
-        }
-      }
-    }
-  }
-
-  lost
-}
-
-expect lost_by([]) == []
-expect lost_by(["1:2:3"]) == [(1, 2, 3)]
-expect lost_by(["3:all:2-"]) == [(3, 1, 2), (3, 1, 3), (3, 2, 2), (3, 2, 3)]
-expect lost_by(["2:1:1-2", "1-2:3:1", "2:1:2"]) == [(1, 3, 1), (2, 1, 1), (2, 1, 2), (2, 3, 1)]
-expect lost_by(["all:all:all"]).size == 18
-
-test "brief and lasting outages end where they say" {
-  first = each(2, Int.max_value() - 33)
-  last = first + each(0, 31, 32)
-  pattern = Pattern(List.filled(each(1, 20), read_outage("1:2:{first}-{last}", 2)), 2)
-  for round in first - 1..=last + 1 {
-    expect pattern.loses(Transmission { sender: 1, receiver: 2, round }) == (first <= round <= last)
-  }
-}

@@ -1,6 +1,7 @@
 // All that's fixed before the leader draws its threshold.
 import ./glider { Choice, Threshold }
-import ./loss { Pattern, Transmission, parse_number }
+import ./loss { Transmission, parse_number }
+import ./outage_tree { OutageTree }
 
 pub type RoundLimit = Int where it >= 1
 
@@ -25,7 +26,7 @@ pub data Mission {
   wishes: List<Choice>,  // One for each glider, by id.
   round_limit: RoundLimit,
   ceiling: Threshold,  // The leader draws its threshold from 1 to this.
-  losses: Pattern,
+  losses: OutageTree,
   early: Early? = none,
 }
   where wishes.size >= 2 and ceiling <= round_limit,
@@ -39,7 +40,7 @@ pub spec fn Mission.decision_round(self, id: Int) -> Int {
 // Whether the network delivers a message between the gliders with these ids. Rounds count from 1.
 pub fn Mission.delivers(self, sender: Size, receiver: Size, round: Int) -> Bool {
   sender != receiver
-    and not @losses.loses(Transmission { sender: sender + 1, receiver: receiver + 1, round })
+    and not @losses.covers(Transmission { sender: sender + 1, receiver: receiver + 1, round })
 }
 
 // Whether the two networks deliver the same messages in the rounds up to `last`.

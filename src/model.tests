@@ -5,10 +5,10 @@ import ./forecast { Setting }
 import ./glider { Choice }
 import ./loss
 import ./mission { Early, Mission }
+import ./outage_tree { OutageTree }
 
 pub fn mission_of(wishes: [Choice], round_limit: Int, outages: Str = "") -> Mission {
-  losses =
-    loss.Pattern(outages.words().map(text => loss.read_outage(text, wishes.size)), wishes.size)
+  losses = OutageTree(outages.words().map(text => loss.read_outage(text, wishes.size)), wishes.size)
   Mission { wishes, round_limit, ceiling: round_limit, losses }
 }
 

@@ -1,6 +1,7 @@
-// Finds whether any of a list of outages covers a message, without looking at them all. The tree
+// Finds whether any of a list of outages covers a message, without looking at them all. A record
+// has thousands of outages, and a sweep asks about each message once for every threshold. The tree
 // divides the fleet's links, and not the outages, so a search takes few steps however they overlap.
-import ./loss { Outage, Span, Transmission }
+import ./loss { Outage, Span, Transmission, any_covers }
 import ./round_set { RoundSet }
 
 pub type OutageTree =
@@ -23,10 +24,6 @@ const max_few = 4
 const max_small_fleet = 8
 const spare_bytes = 100_000
 const spare_bytes_per_outage = 64
-
-pub spec fn any_covers(outages: [Outage], sent: Transmission) -> Bool {
-  any outage in outages { outage.covers(sent) }
-}
 
 pub spec fn OutageTree.holds(self, sent: Transmission) -> Bool {
   match self {

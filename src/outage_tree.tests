@@ -1,4 +1,37 @@
 import random
+import ./loss { parse_outage, read_outage }
+
+// Lists what's lost among three gliders in three rounds, as (sender, receiver, round).
+fn lost_by(outages: [Str]) -> List<(Int, Int, Int)> {
+  tree = OutageTree(outages.map(text => parse_outage(text) else panic("a malformed outage")), 3)
+  var lost = List<(Int, Int, Int)>()
+  for sender in 1..=3 {
+    for receiver in 1..=3 {
+      for round in 1..=3 {
+        if sender != receiver and tree.covers(Transmission { sender, receiver, round }) {
+          lost.push((sender, receiver, round))
+        }
+      }
+    }
+  }
+
+  lost
+}
+
+expect lost_by([]) == []
+expect lost_by(["1:2:3"]) == [(1, 2, 3)]
+expect lost_by(["3:all:2-"]) == [(3, 1, 2), (3, 1, 3), (3, 2, 2), (3, 2, 3)]
+expect lost_by(["2:1:1-2", "1-2:3:1", "2:1:2"]) == [(1, 3, 1), (2, 1, 1), (2, 1, 2), (2, 3, 1)]
+expect lost_by(["all:all:all"]).size == 18
+
+test "an outage starts and ends where it says, even near the highest round" {
+  first = each(2, Int.max_value() - 33)
+  last = first + each(0, 31, 32)
+  tree = OutageTree(List.filled(each(1, 20), read_outage("1:2:{first}-{last}", 2)), 2)
+  for round in first - 1..=last + 1 {
+    expect tree.covers(Transmission { sender: 1, receiver: 2, round }) == (first <= round <= last)
+  }
+}
 
 type Count = Int where 0 <= it <= 100
 
