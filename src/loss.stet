@@ -10,8 +10,12 @@ pub spec fn Transmission.is_possible(self, fleet_size: Int) -> Bool {
   1 <= @sender <= fleet_size and 1 <= @receiver <= fleet_size and @round >= 1
 }
 
-// The numbers from `first` to `last`, or from `first` onward.
+// The numbers from `first` to `last`, or from `first` onward, as a user wrote them. An open end
+// can't be kept as a large number, since a span of gliders that's written with one is refused.
 pub data Span { first: Int, last: Int? }
+
+// The numbers from `first` to `last`, where both ends are known.
+pub data Interval { first: Int, last: Int }
 
 // Loses every message from one of `senders` to one of `receivers` in one of `rounds`.
 pub data Outage { senders: Span, receivers: Span, rounds: Span }

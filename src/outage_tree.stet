@@ -1,7 +1,7 @@
 // Finds whether any of a list of outages covers a message, without looking at them all. A record
 // has thousands of outages, and a sweep asks about each message once for every threshold. The tree
 // divides the fleet's links, and not the outages, so a search takes few steps however they overlap.
-import ./loss { Outage, Span, Transmission, any_covers }
+import ./loss { Interval, Outage, Span, Transmission, any_covers }
 import ./round_set { RoundSet }
 
 pub type OutageTree =
@@ -14,10 +14,8 @@ pub type OutageTree =
 
 pub type Side = senders | receivers
 
-data Gliders { first: Int, last: Int }
-
 // Every link from one of `senders` to one of `receivers`.
-data Links { senders: Gliders, receivers: Gliders }
+data Links { senders: Interval, receivers: Interval }
 
 // These only trade memory for speed. They don't change what's lost.
 const max_few = 4
@@ -58,7 +56,7 @@ pub fn OutageTree.new(outages: [Outage], fleet_size: Size) -> OutageTree {
     if sent.is_possible(fleet_size) { result.holds(sent) == any_covers(outages, sent) }
   }
 
-  fleet = Gliders { first: 1, last: fleet_size }
+  fleet = Interval { first: 1, last: fleet_size }
   every_outage = List<Size>.filled_by(outages.size, at => at)
   every_link = Links { senders: fleet, receivers: fleet }
   build(outages, every_outage, every_link, is_cheap_to_repeat(outages, fleet_size))
@@ -99,8 +97,8 @@ fn build(outages: [Outage], chosen: [Size], links: Links, may_repeat: Bool) -> O
 
   gliders = links.on(side)
   middle = best_cut(outages, chosen, side, gliders)
-  low = links.with_only(side, Gliders { ..gliders, last: middle })
-  high = links.with_only(side, Gliders { ..gliders, first: middle + 1 })
+  low = links.with_only(side, Interval { ..gliders, last: middle })
+  high = links.with_only(side, Interval { ..gliders, first: middle + 1 })
   :halves(
     side,
     middle,
@@ -111,7 +109,7 @@ fn build(outages: [Outage], chosen: [Size], links: Links, may_repeat: Bool) -> O
 
 // Returns the last glider of the lower half. It's as central as it can be while still being at the
 // edge of an outage, so that many lines which name the same group aren't cut to pieces.
-fn best_cut(outages: [Outage], chosen: [Size], side: Side, gliders: Gliders) -> Int {
+fn best_cut(outages: [Outage], chosen: [Size], side: Side, gliders: Interval) -> Int {
   center = (gliders.first + gliders.last) / 2
   var best: Int? = none
   for at in chosen {
@@ -143,11 +141,11 @@ fn glider_on(side: Side, sent: Transmission) -> Int {
   if side == :senders { sent.sender } else { sent.receiver }
 }
 
-fn Links.on(self, side: Side) -> Gliders {
+fn Links.on(self, side: Side) -> Interval {
   if side == :senders { @senders } else { @receivers }
 }
 
-fn Links.with_only(self, side: Side, gliders: Gliders) -> Links {
+fn Links.with_only(self, side: Side, gliders: Interval) -> Links {
   if side == :senders {
     Links { ..self, senders: gliders }
   } else {

@@ -1,25 +1,24 @@
 // The rounds that any of some spans has, kept so that their overlap costs no time or memory.
-import ./loss { Span }
-
-data Run { first: Int, last: Int }
+import ./loss { Interval, Span }
 
 type Width = Int where it >= 1
 
-// Each mark says whether the set has any of `width` rounds, which spares most searches of `runs`.
-// If that's a single round, the mark is the answer, so only the runs beyond the marks are kept.
-pub type RoundSet { width: Width, marks: List<Bool>, runs: List<Run> }
+// A run is an interval of rounds that are all in the set. Each mark says whether the set has any of
+// `width` rounds, which spares most searches of `runs`. If that's a single round, the mark is the
+// answer, so only the runs beyond the marks are kept.
+pub type RoundSet { width: Width, marks: List<Bool>, runs: List<Interval> }
   claim are_apart(@runs)
 
 // This many take the same memory as a run. It doesn't change what's in a set.
 const max_marks_per_run = 16
 
-spec fn are_apart(runs: [Run]) -> Bool {
+spec fn are_apart(runs: [Interval]) -> Bool {
   (every run in runs { run.first <= run.last }) and every later in 0..runs.size {
     every earlier in 0..later { runs[earlier].last < runs[later].first }
   }
 }
 
-spec fn any_has(runs: [Run], round: Int) -> Bool {
+spec fn any_has(runs: [Interval], round: Int) -> Bool {
   any run in runs { run.first <= round <= run.last }
 }
 
@@ -28,7 +27,8 @@ pub fn RoundSet.new(spans: [Span]) -> RoundSet {
     round < 1 or result.has(round) == any span in spans { span.has(round) }
   }
 
-  runs = merge(spans.map(span => Run { first: span.first, last: span.last else Int.max_value() }))
+  runs =
+    merge(spans.map(span => Interval { first: span.first, last: span.last else Int.max_value() }))
   marked = max(runs.last()?.first else 0, 0)
   width = 1 + marked / (1 + max_marks_per_run * runs.size)
   RoundSet {
@@ -38,12 +38,12 @@ pub fn RoundSet.new(spans: [Span]) -> RoundSet {
   }
 }
 
-fn merge(take runs: List<Run>) -> List<Run> {
+fn merge(take runs: List<Interval>) -> List<Interval> {
   claim are_apart(result)
   claim every round: Int { any_has(result, round) == any_has(old runs, round) }
 
   runs.sort_by_int(run => run.first)
-  var merged = List<Run>()
+  var merged = List<Interval>()
   for at, run in runs {
     invariant every kept in merged {
       every later in at..runs.size { kept.first <= runs[later].first }
@@ -61,7 +61,7 @@ fn merge(take runs: List<Run>) -> List<Run> {
   merged
 }
 
-fn mark(runs: [Run], width: Width, count: Size) -> List<Bool> {
+fn mark(runs: [Interval], width: Width, count: Size) -> List<Bool> {
   claim result.size == count and every at, is_marked in result {
     is_marked == any run in runs { run.first / width <= at <= run.last / width }
   }
