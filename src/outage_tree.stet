@@ -1,6 +1,7 @@
 // Finds whether any of a list of outages covers a message, without looking at them all. A record
 // has thousands of outages, and a sweep asks about each message once for every threshold. The tree
 // divides the fleet's links, and not the outages, so a search takes few steps however they overlap.
+// Its shape, and the constants that choose it, affect only time and memory, and never what's lost.
 import ./loss { Interval, Outage, Span, Transmission, any_covers }
 import ./round_set { RoundSet }
 
@@ -9,7 +10,7 @@ pub type OutageTree =
   | merged(RoundSet)  // The rounds of outages that each name every link of this tree.
   // The links whose glider on that side is up to `middle`, and then the other links.
   | halves(Side, middle: Int, OutageTree, OutageTree)
-  // The outages that name every glider on one side of this tree, and then the other outages.
+  // The wide outages, which name every glider on one side of this tree, and then the others.
   | either(OutageTree, OutageTree)
 
 pub type Side = senders | receivers
@@ -17,10 +18,16 @@ pub type Side = senders | receivers
 // Every link from one of `senders` to one of `receivers`.
 data Links { senders: Interval, receivers: Interval }
 
-// These only trade memory for speed. They don't change what's lost.
+// This many outages are quick to try one by one, so they aren't divided any further.
 const max_few = 4
+
+// A larger fleet has too many links to repeat a wide outage for each.
 const max_small_fleet = 8
+
+// The memory that may go on repeating wide outages, however few outages there are.
 const spare_bytes = 100_000
+
+// How much more may go on it for each outage, which keeps the memory in step with a log's length.
 const spare_bytes_per_outage = 64
 
 pub spec fn OutageTree.holds(self, sent: Transmission) -> Bool {
@@ -71,6 +78,7 @@ fn is_cheap_to_repeat(outages: [Outage], fleet_size: Size) -> Bool {
 }
 
 // `chosen` has positions in `outages`, since copies at every level would take too much memory.
+// `may_repeat` says whether there's memory enough to keep a wide outage once for each of its links.
 fn build(outages: [Outage], chosen: [Size], links: Links, may_repeat: Bool) -> OutageTree {
   proved require every at in chosen { at < outages.size }
 
@@ -89,6 +97,8 @@ fn build(outages: [Outage], chosen: [Size], links: Links, may_repeat: Bool) -> O
     return :merged(RoundSet(chosen.map(at => outages[at].rounds)))
   }
 
+  // Halving would put a wide outage in both halves, and in the end its rounds would be kept again
+  // for every link. `:either` keeps them once, which saves that memory, but costs a second search.
   if not may_repeat and chosen.any(at => names_all(outages[at], side, links)) {
     wide = chosen.filter(at => names_all(outages[at], side, links))
     rest = chosen.filter(at => not names_all(outages[at], side, links))

@@ -29,12 +29,17 @@ pub fn RoundSet.new(spans: [Span]) -> RoundSet {
 
   runs =
     merge(spans.map(span => Interval { first: span.first, last: span.last else Int.max_value() }))
-  marked = max(runs.last()?.first else 0, 0)
-  width = 1 + marked / (1 + max_marks_per_run * runs.size)
+
+  // The last run may have no end, so the marks stop where it starts.
+  marks_end = max(runs.last()?.first else 0, 0)
+
+  // This is the least width for which there are at most `max_marks` marks.
+  max_marks = max_marks_per_run * runs.size
+  width = 1 + marks_end / (max_marks + 1)
   RoundSet {
     width,
-    marks: mark(runs, width, marked / width),
-    runs: runs.filter(run => width > 1 or run.last >= marked),
+    marks: mark(runs, width, marks_end / width),
+    runs: runs.filter(run => width > 1 or run.last >= marks_end),
   }
 }
 
