@@ -136,6 +136,9 @@ pub fn settings_to_try(round_limit: Int, chosen_ceiling: Int?) -> List<Setting> 
   settings
 }
 
+// This reaches gliders with two digits, and both sides of the outage tree's `max_small_fleet`.
+pub type LargerFleet = Int where 2 <= it <= 12
+
 pub type FleetSize = Int where 2 <= it <= 5
 pub type FewRounds = Int where 1 <= it <= 7
 pub type DozenRounds = Int where 1 <= it <= 12

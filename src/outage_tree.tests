@@ -1,5 +1,8 @@
 import random
+import tasks
+import ./glider { Choice }
 import ./loss { parse_outage, read_outage }
+import ./model { LargerFleet, all_messages, mission_of }
 
 // Lists what's lost among three gliders in three rounds, as (sender, receiver, round).
 fn lost_by(outages: [Str]) -> List<(Int, Int, Int)> {
@@ -33,6 +36,18 @@ test "an outage starts and ends where it says, even near the highest round" {
   }
 }
 
+fn compare_with_each_outage(outages: [Outage], fleet_size: Size, last_round: Int) {
+  tree = OutageTree(outages, fleet_size)
+  for sender in 1..=fleet_size {
+    for receiver in 1..=fleet_size {
+      for round in 1..=last_round {
+        sent = Transmission { sender, receiver, round }
+        expect tree.covers(sent) == outages.any(outage => outage.covers(sent))
+      }
+    }
+  }
+}
+
 type Count = Int where 0 <= it <= 100
 
 const highest = 8
@@ -53,19 +68,8 @@ test "a tree covers just what one of its outages does" (count: Count, seed: Int)
     })
   }
 
-  tree = OutageTree(outages, highest)
-  for sender in 1..=highest {
-    for receiver in 1..=highest {
-      for round in 1..=highest + 2 {
-        sent = Transmission { sender, receiver, round }
-        expect tree.covers(sent) == outages.any(outage => outage.covers(sent))
-      }
-    }
-  }
+  compare_with_each_outage(outages, highest, highest + 2)
 }
-
-// These are on both sides of `max_small_fleet`.
-type FleetSize = Int where 2 <= it <= 12
 
 fn draw_gliders(edit rng: random.Rng, fleet_size: Int) -> Span {
   first = 1 + rng.below(fleet_size)
@@ -76,7 +80,10 @@ fn draw_gliders(edit rng: random.Rng, fleet_size: Int) -> Span {
 }
 
 // So many name the same links that their rounds are merged, at every level of the tree.
-test "so does a tree of many brief outages of wide groups" (fleet_size: FleetSize, seed: Int) {
+test "a tree of many brief outages of wide groups covers just what one of them does" (
+  fleet_size: LargerFleet,
+  seed: Int,
+) {
   var rng = random.new(seed), outages = List<Outage>()
   for _ in 0..300 {
     first = 1 + rng.below(200)
@@ -87,13 +94,62 @@ test "so does a tree of many brief outages of wide groups" (fleet_size: FleetSiz
     })
   }
 
-  tree = OutageTree(outages, fleet_size)
-  for sender in 1..=fleet_size {
-    for receiver in 1..=fleet_size {
-      for round in 1..=203 {
-        sent = Transmission { sender, receiver, round }
-        expect tree.covers(sent) == outages.any(outage => outage.covers(sent))
-      }
+  compare_with_each_outage(outages, fleet_size, 203)
+}
+
+// A log of 600,000 lines may take 180 MB, so this allows as much for each line.
+fn expect_modest_memory(fleet_size: Int, round_limit: Int, lines: [Text]) {
+  log = lines.join(" ")
+  tasks.isolated(limits: tasks.Limits { memory: 300 * lines.size }, () => {
+    _ = mission_of(List.filled(fleet_size, Choice.surface), round_limit, log)
+  })
+}
+
+test "a log of 32-round outages takes little memory" {
+  var lines = List<Text>()
+  for start in 1..20_000 by 50 {
+    for (sender, receiver, _) in all_messages(6, 1) {
+      lines.push("{sender + 1}:{receiver + 1}:{start}-{start + 31}")
     }
   }
+
+  expect expect_modest_memory(6, 20_000, lines) succeeds
+}
+
+fn draw_log(fleet_size: Int, round_limit: Int, length: Int, seed: Int) -> List<Text> {
+  var rng = random.new(seed), lines = List<Text>()
+  for _ in 0..10_000 {
+    sender = 1 + rng.below(fleet_size - 1)
+    receiver = sender + 1 + rng.below(fleet_size - sender)
+    links = match rng.below(5) {
+      0 => "{sender}:{receiver}"
+      1 => "{sender}:all"
+      2 => "all:{receiver}"
+      3 => "{receiver}-:1-{sender}"
+      else => "all:all"
+    }
+
+    start = 1 + rng.below(round_limit)
+    lines.push("{links}:{start}-{start + length - 1}")
+  }
+
+  lines
+}
+
+type OutageLength = Int where 1 <= it <= 1_000_000
+
+test "a log takes little memory, whatever its outages' length and whichever links they name" (
+  fleet_size: LargerFleet,
+  length: OutageLength,
+  seed: Int,
+) {
+  lines = draw_log(fleet_size, 1_000_000, length, seed)
+  expect expect_modest_memory(fleet_size, 1_000_000, lines) succeeds
+}
+
+test "a small fleet's brief, wide outages take little memory, however sparse they are" {
+  fleet_size = each(2, 4, 8)
+  round_limit = each(1_000, 10_000, 40_000, 180_000, 1_000_000)
+  lines = draw_log(fleet_size, round_limit, 1, 0)
+  expect expect_modest_memory(fleet_size, round_limit, lines) succeeds
 }
