@@ -29,7 +29,7 @@ fn compare_with_model(world: World) {
 
 test "levels and decisions match the model" (recipe: Recipe) { compare_with_model(recipe.world()) }
 
-test "they match it for every loss pattern of a small fleet, with any early glider or none" {
+test "a dive matches the model for every loss pattern of a small fleet, whoever decides early" {
   (fleet_size, round_limit) = each((2, 5), (3, 2))
   messages = all_messages(fleet_size, round_limit)
   for mask in 0..(1 << messages.size) {

@@ -14,6 +14,12 @@ fn refused(message: Str) -> CommandResult {
   CommandResult { exit_code: 2, stderr: "gliders: {message}\n" }
 }
 
+// This is for a refusal whose exact words are std/cli's, or differ from case to case.
+fn expect_refusal(command: Str, blamed: Str) {
+  result = run_command(command)
+  expect result.exit_code == 2 and result.stdout == "" and result.stderr.contains(blamed)
+}
+
 test "a sweep shows which threshold splits the fleet" with scenarios {
   expected = """
     3 gliders, 6 rounds, 6 of 36 messages lost
@@ -131,7 +137,7 @@ test "a printed sweep matches the model" (recipe: Recipe) with scenarios {
   compare_sweep_with_model(recipe.request())
 }
 
-test "a sweep matches it when the losses are ranges" (
+test "a printed sweep matches the model when the losses are ranges" (
   fleet_size: FleetSize,
   round_limit: DozenRounds,
   seed: Int,
@@ -145,17 +151,12 @@ test "a mistaken mission is refused" with scenarios {
       == refused("--lose 1:3:1: it names a glider that isn't in the fleet")
     expect run_command("sweep -r 3 -l 2:2:1 stay stay")
       == refused("--lose 2:2:1: a glider sends nothing to itself")
-    for arguments in [
-      "-r 3",
-      "-r 3 stay",
-      "-r 0 stay stay",
-      "stay stay",
-      "-r 3 stay maybe",
-      "-r 3 -l 1:2 stay stay",
-    ] {
-      result = run_command("sweep {arguments}")
-      expect result.exit_code == 2 and result.stdout == ""
-    }
+    expect_refusal("sweep -r 3", "WISH")
+    expect_refusal("sweep -r 3 stay", "WISH")
+    expect_refusal("sweep -r 0 stay stay", "--rounds")
+    expect_refusal("sweep stay stay", "--rounds")
+    expect_refusal("sweep -r 3 stay maybe", "maybe")
+    expect_refusal("sweep -r 3 -l 1:2 stay stay", "--lose")
   })
 }
 
@@ -237,7 +238,7 @@ test "a printed dive matches the model in every round" (recipe: Recipe) with sce
   compare_dive_with_model(request, 1 + recipe.seed.floor_mod(request.world.ceiling()))
 }
 
-test "a longer dive matches it, when the losses are ranges" (
+test "a longer printed dive matches the model when the losses are ranges" (
   fleet_size: FleetSize,
   round_limit: DozenRounds,
   seed: Int,
@@ -256,7 +257,7 @@ test "a dive prints the same to a terminal, where its rounds aren't batched" wit
 test "a chosen threshold has to be one that could be drawn" with scenarios {
   with_tool(() => {
     expect run_command("dive -r 3 -t 3 stay stay").exit_code == 0
-    expect run_command("dive -r 3 -t 0 stay stay").exit_code == 2
+    expect_refusal("dive -r 3 -t 0 stay stay", "--threshold")
     expect run_command("dive -r 3 -t 4 stay stay")
       == refused("--threshold is above --rounds (see --help)")
 
@@ -277,8 +278,7 @@ test "a ceiling has to be from 1 to the round limit, and given once" with scenar
     expect run_command("{command} --rounds 6 --ceiling 2 --ceiling 3 surface surface")
       == refused("--ceiling was given twice (see --help)")
     for ceiling in [0, -1] {
-      result = run_command("{command} --rounds 6 --ceiling {ceiling} surface surface")
-      expect result.exit_code == 2 and result.stdout == "" and result.stderr.contains("--ceiling")
+      expect_refusal("{command} --rounds 6 --ceiling {ceiling} surface surface", "--ceiling")
     }
   })
 }
@@ -347,7 +347,8 @@ test "a sweep shows the decision that the early glider made at its round" with s
   })
 }
 
-test "so does a dive, though that glider's level goes on rising" with scenarios {
+test "a dive shows the early decision, though the early glider's level goes on rising"
+    with scenarios {
   expected = """
     glider 1 holds threshold 3, out of 1-4
     glider 2 decides after round 4
@@ -518,8 +519,7 @@ test "--early takes one glider of the fleet and one round of the mission, once" 
       "2:{huge}",
       "{Int.max_value()}:4",
     ] {
-      result = run_command("{command} {early}")
-      expect result.exit_code == 2 and result.stdout == "" and result.stderr.contains("--early")
+      expect_refusal("{command} {early}", "--early")
     }
   })
 }
@@ -535,13 +535,6 @@ test "a space in the value of --early is blamed on --early" with scenarios {
 
 fn refused_wish(word: Str) -> CommandResult {
   refused("WISH has to be one of surface, stay, and not \"{word}\" (see --help)")
-}
-
-test "a word that isn't a wish is quoted" with scenarios {
-  with_tool(() => {
-    expect run_command("dive --rounds 6 --early 2:4 surface surfce surface")
-      == refused_wish("surfce")
-  })
 }
 
 // Returns a right command line's three wishes, with `words` put before the one at `place`.
@@ -574,7 +567,7 @@ test "wherever a space cuts an option's value, the message is that of what's lef
   })
 }
 
-test "an --early that takes a wish for its value is blamed too" with scenarios {
+test "an --early that takes a wish for its value is blamed on --early" with scenarios {
   with_tool(() => {
     expect run_command("sweep -r 6 --early surface surface") == refused(bad_early)
   })
@@ -584,7 +577,7 @@ test "any stray word is quoted, wherever it is, if the options are right" with s
   command =
     each("sweep --early 3:4", "dive --early=3:4 -l1:2:3", "plan --goal 90 -l 1:3:1", "sweep")
   with_tool(() => {
-    for word in ["Surface", "stays", "4", "2:4", "-", "-3", "surface,stay", "stå"] {
+    for word in ["Surface", "surfce", "stays", "4", "2:4", "-", "-3", "surface,stay", "stå"] {
       expect run_command("{command} -r 6 {word}") == refused_wish(word)
       for place in 0..=3 {
         expect run_command("{command} -r 6 {among_wishes(word, place)}") == refused_wish(word)
@@ -777,8 +770,7 @@ test "a plan needs one goal, which is a whole percentage from 1 to 100" with sce
     }
 
     for goal in ["", "--goal 0", "--goal 101", "--goal 99.5", "--goal 90%", "--goal 5 --goal 6"] {
-      result = run_command("plan -r 3 {goal} stay stay")
-      expect result.exit_code == 2 and result.stdout == "" and result.stderr.contains("--goal")
+      expect_refusal("plan -r 3 {goal} stay stay", "--goal")
     }
   })
 }
@@ -801,7 +793,7 @@ test "with a ceiling, a plan finds the shortest deadline" with scenarios {
   })
 }
 
-test "without one, it finds the highest ceiling, and every record gets the other losses"
+test "with no ceiling given, a plan finds the highest, and adds the other losses to every record"
     with scenarios {
   expected = """
     3 gliders, goal 75%

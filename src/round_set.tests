@@ -11,7 +11,9 @@ test "a set has just the rounds of its spans, in any order" (ends: List<(Round, 
 type Start = Int where 1 <= it <= 2000
 type Length = Int where 1 <= it <= 40
 
-test "so does a sparse set, whose marks stand for many rounds" (outages: List<(Start, Length)>) {
+test "a sparse set, whose marks stand for many rounds, has just the rounds of its spans" (
+  outages: List<(Start, Length)>,
+) {
   spans = outages.map(((first, length)) => Span { first, last: first + length - 1 })
   rounds = RoundSet(spans)
   for round in 1..=2040 {
