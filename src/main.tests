@@ -5,12 +5,12 @@ pub fn with_tool(scene: fn()) { scenarios.run(main, autostart: false, scene) }
 
 fn printed(text: Str) -> CommandResult { CommandResult { stdout: "{text}\n" } }
 
-fn refused(message: Str) -> CommandResult {
+pub fn refused(message: Str) -> CommandResult {
   CommandResult { exit_code: 2, stderr: "gliders: {message}\n" }
 }
 
 // This is for a refusal whose exact words are std/cli's, or differ from case to case.
-fn expect_refusal(command: Str, blamed: Str) {
+pub fn expect_refusal(command: Str, blamed: Str) {
   result = run_command(command)
   expect result.exit_code == 2 and result.stdout == "" and result.stderr.contains(blamed)
 }
@@ -65,21 +65,6 @@ test "one unwilling glider keeps everyone down" with scenarios {
   })
 }
 
-test "a mistaken mission is refused" with scenarios {
-  with_tool(() => {
-    expect run_command("sweep -r 3 -l 1:3:1 stay stay")
-      == refused("--lose 1:3:1: it names a glider that isn't in the fleet")
-    expect run_command("sweep -r 3 -l 2:2:1 stay stay")
-      == refused("--lose 2:2:1: a glider sends nothing to itself")
-    expect_refusal("sweep -r 3", "WISH")
-    expect_refusal("sweep -r 3 stay", "WISH")
-    expect_refusal("sweep -r 0 stay stay", "--rounds")
-    expect_refusal("sweep stay stay", "--rounds")
-    expect_refusal("sweep -r 3 stay maybe", "maybe")
-    expect_refusal("sweep -r 3 -l 1:2 stay stay", "--lose")
-  })
-}
-
 test "a dive shows each round's levels and losses" with scenarios {
   expected = """
     glider 1 holds threshold 3, out of 1-4
@@ -124,35 +109,6 @@ test "a dive prints the same to a terminal, where its rounds aren't batched" wit
   command = "dive -r 4 -t 3 -l all:3:3- surface surface surface"
   with_tool(() => {
     expect run_command(command, has_terminal: true) == run_command(command)
-  })
-}
-
-test "a chosen threshold has to be one that could be drawn" with scenarios {
-  with_tool(() => {
-    expect run_command("dive -r 3 -t 3 stay stay").exit_code == 0
-    expect_refusal("dive -r 3 -t 0 stay stay", "--threshold")
-    expect run_command("dive -r 3 -t 4 stay stay")
-      == refused("--threshold is above --rounds (see --help)")
-
-    expect run_command("dive -r 3 --ceiling 2 -t 2 stay stay").exit_code == 0
-    for threshold in [3, 4] {
-      expect run_command("dive -r 3 --ceiling 2 -t {threshold} stay stay")
-        == refused("--threshold is above --ceiling (see --help)")
-    }
-  })
-}
-
-test "a ceiling has to be from 1 to the round limit, and given once" with scenarios {
-  command = each("sweep", "dive", "plan --goal 90")
-  with_tool(() => {
-    expect run_command("{command} --rounds 6 --ceiling 6 surface surface").exit_code == 0
-    expect run_command("{command} --rounds 6 --ceiling 7 surface surface")
-      == refused("--ceiling is above --rounds (see --help)")
-    expect run_command("{command} --rounds 6 --ceiling 2 --ceiling 3 surface surface")
-      == refused("--ceiling was given twice (see --help)")
-    for ceiling in [0, -1] {
-      expect_refusal("{command} --rounds 6 --ceiling {ceiling} surface surface", "--ceiling")
-    }
   })
 }
 
@@ -344,132 +300,6 @@ test "a fleet that only makes contact after the early glider has stayed all stay
   })
 }
 
-test "--early takes one glider of the fleet and one round of the mission, once" with scenarios {
-  command = "{each("sweep", "dive")} --rounds 6 surface surface surface --early"
-  with_tool(() => {
-    for early in ["1:1", "3:6", "03:06"] { expect run_command("{command} {early}").exit_code == 0 }
-
-    expect run_command("{command} 4:3")
-      == refused("--early names a glider that isn't in the fleet (see --help)")
-    expect run_command("{command} 2:7")
-      == refused("--early names a round after --rounds (see --help)")
-    expect run_command("{command} 2:4 --early 2:4")
-      == refused("--early was given twice (see --help)")
-
-    huge = "99999999999999999999"
-    for early in [
-      "",
-      "2",
-      "2:",
-      ":4",
-      "2:4:1",
-      "0:4",
-      "2:0",
-      "-1:4",
-      "2:-4",
-      "+2:4",
-      "2:4.0",
-      "1-2:4",
-      "2-2:4",
-      "2:3-4",
-      "2:4-",
-      "all:4",
-      "2:all",
-      "{huge}:4",
-      "2:{huge}",
-      "{Int.max_value()}:4",
-    ] {
-      expect_refusal("{command} {early}", "--early")
-    }
-  })
-}
-
-const bad_early = "--early must be GLIDER:ROUND, each a single number counting from 1 (see --help)"
-
-test "a space in the value of --early is blamed on --early" with scenarios {
-  command = "{each("sweep", "dive")} --rounds 6 --early {each("2 4", "2: 4", "2 :4")}"
-  with_tool(() => {
-    expect run_command("{command} surface surface surface") == refused(bad_early)
-  })
-}
-
-fn refused_wish(word: Str) -> CommandResult {
-  refused("WISH has to be one of surface, stay, and not \"{word}\" (see --help)")
-}
-
-// Returns a right command line's three wishes, with `words` put before the one at `place`.
-fn among_wishes(words: Str, place: Int) -> Text {
-  var line = List<Text>.filled(3, "surface")
-  line.insert(place, words)
-  line.join(" ")
-}
-
-test "wherever a space cuts an option's value, the message is that of what's left of it"
-    with scenarios {
-  (option, value) = each(
-    ("--early ", "2:4"),
-    ("--early=", "2:4"),
-    ("--lose ", "1:2:3"),
-    ("--lose=", "1:2:3"),
-    ("-l ", "1:2:3"),
-    ("-l", "1:2:3"),
-  )
-  command = "{each("sweep", "dive -t 2")} -r 6 -l 2:1:1"
-  with_tool(() => {
-    for cut in 1..value.size {
-      expected = run_command("{command} {option}{value[..cut]} surface surface surface")
-      expect expected.exit_code == 2 and not expected.stderr.contains("WISH")
-      for place in 0..=3 {
-        slip = "{option}{value[..cut]} {value[cut..]}"
-        expect run_command("{command} {among_wishes(slip, place)}") == expected
-      }
-    }
-  })
-}
-
-test "an --early that takes a wish for its value is blamed on --early" with scenarios {
-  with_tool(() => {
-    expect run_command("sweep -r 6 --early surface surface") == refused(bad_early)
-  })
-}
-
-test "any stray word is quoted, wherever it is, if the options are right" with scenarios {
-  command =
-    each("sweep --early 3:4", "dive --early=3:4 -l1:2:3", "plan --goal 90 -l 1:3:1", "sweep")
-  with_tool(() => {
-    for word in ["Surface", "surfce", "stays", "4", "2:4", "-", "-3", "surface,stay", "stå"] {
-      expect run_command("{command} -r 6 {word}") == refused_wish(word)
-      for place in 0..=3 {
-        expect run_command("{command} -r 6 {among_wishes(word, place)}") == refused_wish(word)
-      }
-    }
-  })
-}
-
-test "neither the ceiling nor the threshold may be above the early glider's round" with scenarios {
-  mission = "--rounds 6 --early 2:4 surface surface"
-  with_tool(() => {
-    for command in ["sweep", "dive"] {
-      expect run_command("{command} {mission} --ceiling 4").exit_code == 0
-      expect run_command("{command} {mission} --ceiling 5")
-        == refused("--ceiling is above the round of --early (see --help)")
-    }
-
-    expect run_command("dive {mission} -t 4").exit_code == 0
-    expect run_command("dive {mission} -t 5")
-      == refused("--threshold is above the ceiling, which is the round of --early (see --help)")
-    expect run_command("dive {mission} --ceiling 3 -t 4")
-      == refused("--threshold is above --ceiling (see --help)")
-  })
-}
-
-test "a plan doesn't take --early" with scenarios {
-  with_tool(() => {
-    expect run_command("plan --rounds 6 --goal 90 --early 2:4 surface surface surface")
-      == refused("unknown option --early (see --help)")
-  })
-}
-
 test "outages can come from a file or standard input, and add to those of --lose" with scenarios {
   outages = "# a ship passes\r\n1:2:2-3\r\n\n  all:3:4  # and then a wave"
   command = "sweep -r 4 surface surface surface -l 2:1:1"
@@ -565,14 +395,6 @@ test "a file loses just what its lines show, or is refused" (lines: FileLines) w
   })
 }
 
-test "a second loss file is refused, and doesn't silently replace the first" with scenarios {
-  with_tool(() => {
-    write_file("losses", "1:2:1")
-    expect run_command("sweep -r 3 --loss-file losses --loss-file - stay stay")
-      == refused("--loss-file was given twice (see --help)")
-  })
-}
-
 test "output that can't be written is reported, with exit code 3" with scenarios {
   command = each("sweep", "dive", "plan --goal 90")
   with_tool(() => {
@@ -620,18 +442,6 @@ test "a plan needs no record" with scenarios {
   with_tool(() => {
     expect run_command("plan -r 6 --goal 75 -l all:3:4- surface surface surface")
       == printed(expected)
-  })
-}
-
-test "a plan needs one goal, which is a whole percentage from 1 to 100" with scenarios {
-  with_tool(() => {
-    for goal in [1, 100] {
-      expect run_command("plan -r 3 --goal {goal} stay stay").exit_code == 0
-    }
-
-    for goal in ["", "--goal 0", "--goal 101", "--goal 99.5", "--goal 90%", "--goal 5 --goal 6"] {
-      expect_refusal("plan -r 3 {goal} stay stay", "--goal")
-    }
   })
 }
 
@@ -849,13 +659,5 @@ test "a CR in a later line's comment is refused, with that line's number" with s
     write_file("modem.txt", "1:2:1\n# from the modem\r2:1:3\n")
     expect run_command("sweep --rounds 3 --loss-file modem.txt surface surface")
       == refused("modem.txt, line 2: a line has to end with LF or CR LF")
-  })
-}
-
-test "a space in the value of --lose is blamed on --lose" with scenarios {
-  expected = "expected FROM:TO:ROUNDS, each like 3, 2-5, 4- or all, counting from 1"
-  with_tool(() => {
-    expect run_command("sweep --rounds 6 --lose 1:2 3 surface surface")
-      == refused("--lose 1:2: {expected}")
   })
 }
