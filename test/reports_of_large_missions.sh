@@ -1,5 +1,5 @@
 #!/bin/sh
-# Runs the built program, $PROGRAM, on a long mission and on a large fleet.
+# Checks the reports of the built program, $PROGRAM, for long missions and for a large fleet.
 set -eu
 
 expect_line() {
