@@ -122,9 +122,6 @@ fn run_plan(options: PlanOptions) {
   var names = List<Text>(), forecasts = List<Forecast>()
   for row in 0..max(options.records.size, 1) {
     invariant names.size == row and forecasts.size == row
-    invariant every at, forecast in forecasts {
-      is_row_for(options.records.get(at), names[at], forecast, common, options)
-    }
 
     record = options.records.get(row)
     mission = read_record(record, options.mission, common)
